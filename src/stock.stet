@@ -1,0 +1,76 @@
+// The true fish stock, and what fishing and a year's passing do to it.
+import ./amounts { Amount, Positive, Share, checked }
+
+const kg_per_tonne = 1000.0
+
+// What the fish of one age are like.
+pub data Age {
+  survival: Share,      // the share of those that weren't caught that live through the year
+  weight_kg: Positive,  // the weight of one fish
+  maturity: Share,      // the share that breed
+  catchability: Share,  // the share that the fleet would catch in a year of fishing flat out
+}
+
+// The youngest age is first. The last one also holds all older fish.
+pub type Ages = List<Age> where it.size > 0, "must have at least one age"
+
+pub type Stock { pub readonly ages: Ages, pub readonly fish: List<Amount> }
+  where fish.size == ages.size
+
+pub data Catch { fish: List<Amount>, tonnes: Amount }
+
+pub fn Stock.new(take ages: Ages, take fish: List<Amount>) -> Stock {
+  require fish.size == ages.size
+
+  Stock { ages, fish }
+}
+
+// Returns the weight in tonnes of a given share of each age.
+fn Stock.weigh(self, share_of: fn(Age) -> Share) -> Amount {
+  var kg = 0.0
+  for at, age in @ages { kg += @fish[at] * share_of(age) * age.weight_kg }
+  checked(kg / kg_per_tonne)
+}
+
+pub fn Stock.breeding_tonnes(self) -> Amount { @weigh(age => age.maturity) }
+
+// Catches the quota, or all that the fleet can catch if that's less. Each age gives up fish in
+// proportion to its catchability.
+pub fn Stock.harvest(edit self, quota: Amount) -> Catch {
+  claim if succeeds { result.tonnes <= quota }
+  claim if succeeds { result.fish.size == @fish.size == (old @fish).size }
+
+  // The catch at any age never exceeds the fish present.
+  claim if succeeds {
+    every at, caught in result.fish { 0.0 <= caught <= (old @fish)[at] }
+  }
+
+  // The fish that are caught leave the stock, and no others do.
+  claim if succeeds {
+    every at, caught in result.fish { @fish[at] == (old @fish)[at] - caught }
+  }
+
+  catchable = @weigh(age => age.catchability)
+  effort = if quota >= catchable { 1.0 } else { quota / catchable }
+  caught = List.filled_by(@fish.size, at => part_of(@fish[at], @ages[at].catchability * effort))
+  for at, edit present in @fish { present -= caught[at] }
+  Catch { fish: caught, tonnes: min(quota, catchable) }
+}
+
+fn part_of(whole: Amount, share: Share) -> Amount {
+  claim result <= whole
+
+  whole * share
+}
+
+// Some fish die of natural causes, the rest grow a year older, and the recruits join as the
+// youngest.
+pub fn Stock.grow_older(edit self, recruits: Amount) {
+  var arriving = recruits
+  oldest = @fish.size - 1
+  for at in 0..oldest {
+    arriving = replace(edit @fish[at], arriving) * @ages[at].survival
+  }
+
+  @fish[oldest] = checked(arriving + @fish[oldest] * @ages[oldest].survival)
+}
