@@ -1,0 +1,49 @@
+import ./stock { Age }
+
+fn recruits_at(shape: Shape, tonnes: Amount) -> Int? {
+  Curve { shape, max_recruits: 1000.0, bend_tonnes: 10.0 }.recruits(tonnes).round().to_int()
+}
+
+test recruits_at {
+  :beverton_holt, 0.0  => some(0)
+  :beverton_holt, 10.0 => some(500)
+  :beverton_holt, 30.0 => some(750)
+  :ricker, 0.0         => some(0)
+  :ricker, 5.0         => some(824)
+  :ricker, 10.0        => some(1000)
+  :ricker, 20.0        => some(736)
+  :hockey_stick, 0.0   => some(0)
+  :hockey_stick, 4.0   => some(400)
+  :hockey_stick, 50.0  => some(1000)
+}
+
+// Each yearly recruit keeps up one adult of 2 kg.
+const two_ages: Ages = [
+  Age { survival: 0.5, weight_kg: 1.0, maturity: 0.0, catchability: 0.0 },
+  Age { survival: 0.5, weight_kg: 2.0, maturity: 1.0, catchability: 1.0 },
+]
+
+test "the unfished stock, worked out by hand" {
+  curve = Curve { shape: :hockey_stick, max_recruits: 8000.0, bend_tonnes: 4.0 }
+  expect curve.unfished_stock(two_ages) == Stock.new(two_ages, [8000.0, 8000.0])
+}
+
+test "an unfished stock is the same a year later" {
+  curve = Curve { shape: each(Shape.all), max_recruits: 8000.0, bend_tonnes: each(0.5, 4.0, 15.0) }
+  unfished = curve.unfished_stock(two_ages) else panic("this stock can sustain itself")
+  var next_year = copy unfished
+  next_year.grow_older(curve.recruits(unfished.breeding_tonnes()))
+  for at, fish in unfished.fish {
+    expect fish > 0.0 and fish.is_near(next_year.fish[at], fish * 1e-12)
+  }
+}
+
+test "a stock that can't replace itself has no unfished level" {
+  curve = Curve { shape: each(Shape.all), max_recruits: 8000.0, bend_tonnes: 50.0 }
+  expect curve.unfished_stock(two_ages) is none
+}
+
+test "nor has one that never breeds" {
+  curve = Curve { shape: each(Shape.all), max_recruits: 8000.0, bend_tonnes: 4.0 }
+  expect curve.unfished_stock([two_ages[0]]) is none
+}
