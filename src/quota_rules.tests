@@ -1,0 +1,79 @@
+import ./surveys { Office, Programme }
+
+const fixed = Rule { name: "", method: :fixed(Fixed { tonnes: 30.0 }) }
+const quarter = Rule { name: "", method: :proportional(Proportional { rate: 0.25 }) }
+const escapement = Rule { name: "", method: :escapement(Escapement { rate: 0.5, reserve: 100.0 }) }
+
+const ramp = Rule {
+  name: "",
+  method: :ramp(Ramp { rate: 0.25, closed_below: 100.0, full_above: 300.0 }),
+}
+
+// Returns the quota once these estimates have been published, oldest first.
+fn quota_after(rule: Rule, estimates: [F64], last_quota: Amount = 80.0) -> Amount {
+  var office = Office.new(Programme { delay_years: 0, every_years: 1, bias: 1.0 })
+  for estimate in estimates { office.start_year(estimate, 1.0) }
+  rule.quota(office.published(), last_quota)
+}
+
+fn steadied(rule: Rule) -> Rule { Rule { ..rule, max_change: 0.25 } }
+
+test "a fixed quota needs no survey, and ignores any" {
+  expect quota_after(fixed, []) == 30.0
+  expect quota_after(fixed, [0.0]) == 30.0
+}
+
+test "the other rules keep the last quota until a survey is published" {
+  expect quota_after(each(quarter, ramp, escapement), []) == 80.0
+}
+
+test "a proportional rule goes by the latest survey" {
+  expect quota_after(quarter, [1000.0, 200.0]) == 50.0
+}
+
+test "an average is of the latest surveys, or of all of them if there are too few" {
+  rule = Rule { ..quarter, average_of: 3 }
+  expect quota_after(rule, [9000.0, 100.0, 200.0, 300.0]) == 50.0
+  expect quota_after(rule, [100.0, 220.0]) == 40.0
+  expect quota_after(Rule { ..quarter, average_of: Int.max_value() }, [100.0, 220.0]) == 40.0
+}
+
+test "a ramp lowers the rate as the stock falls" {
+  expect quota_after(ramp, [400.0]) == 100.0
+  expect quota_after(ramp, [300.0]) == 75.0
+  expect quota_after(ramp, [200.0]) == 25.0
+  expect quota_after(ramp, [each(100.0, 50.0, 0.0)]) == 0.0
+}
+
+test "a ramp with no width is a step" {
+  step = Rule { ..ramp, method: :ramp(Ramp { rate: 0.25, closed_below: 100.0, full_above: 100.0 }) }
+  expect quota_after(step, [99.0]) == 0.0
+  expect quota_after(step, [100.0]) == 25.0
+}
+
+test "an escapement rule takes from what's above its reserve" {
+  expect quota_after(escapement, [160.0]) == 30.0
+  expect quota_after(escapement, [each(100.0, 20.0)]) == 0.0
+}
+
+test "max_change holds back a rise and a fall" {
+  expect quota_after(steadied(quarter), [4000.0]) == 100.0
+  expect quota_after(steadied(quarter), [280.0]) == 70.0
+  expect quota_after(steadied(quarter), [4.0]) == 60.0
+  expect quota_after(steadied(ramp), [4000.0]) == 100.0
+  expect quota_after(steadied(fixed), []) == 60.0
+}
+
+test "max_change doesn't delay a rule's response to a low stock" {
+  expect quota_after(steadied(ramp), [200.0]) == 25.0
+  expect quota_after(steadied(each(ramp, escapement)), [90.0]) == 0.0
+}
+
+test "max_change doesn't keep a closed fishery closed" {
+  expect quota_after(steadied(ramp), [400.0], last_quota: 0.0) == 100.0
+}
+
+test "worse news never raises a quota that has no max_change" (estimate: u16, extra: u16) {
+  rule = each(fixed, quarter, ramp, escapement)
+  expect quota_after(rule, [F64(estimate)]) <= quota_after(rule, [F64(estimate) + F64(extra)])
+}
