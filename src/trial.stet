@@ -1,0 +1,67 @@
+// One rule's run through the years of one trial.
+import ./amounts { Amount, checked }
+import ./breeding { Curve }
+import ./luck { YearLuck }
+import ./quota_rules { Rule }
+import ./stock { Stock }
+import ./surveys { Office, Programme, Survey }
+
+// All that a trial needs apart from its rule and its luck.
+pub data Fishery {
+  start: Stock,
+  curve: Curve,
+  programme: Programme,
+  opening_quota: Amount,  // the quota in force before the first year
+}
+
+// What happened in one year. The stock figures are the true ones.
+pub data Year {
+  breeding_at_start: Amount,
+  latest_survey: Survey?,  // the newest one that the rule could see
+  quota: Amount,
+  landed: Amount,
+  recruits: Amount,
+  breeding_at_end: Amount,
+}
+
+// In each year the stock is surveyed and breeds, then it's fished, and then it grows older.
+pub fn run(fishery: Fishery, rule: Rule, luck: [YearLuck]) -> List<Year> {
+  claim if succeeds { result.size == luck.size }
+  claim if succeeds {
+    every year in result { year.landed <= year.quota }
+  }
+
+  // The rule is asked once a year, and is shown only surveys whose delay has passed by that year.
+  claim if succeeds { Rule.quota.calls.size == luck.size }
+  claim before Rule.quota(_, published, _) {
+    every survey in published.surveys {
+      survey.year + fishery.programme.delay_years <= Rule.quota.calls.size + 1
+    }
+  }
+
+  var stock = copy fishery.start, office = Office.new(fishery.programme)
+  var quota = fishery.opening_quota, breeding = stock.breeding_tonnes()
+  var years = List<Year>()
+  for year_luck in luck {
+    breeding_at_start = breeding
+    office.start_year(breeding_at_start, year_luck.survey)
+    published = office.published()
+    quota = rule.quota(published, quota)
+
+    recruits = checked(fishery.curve.recruits(breeding_at_start) * year_luck.breeding)
+    landed = stock.harvest(quota).tonnes
+    stock.grow_older(recruits)
+    breeding = stock.breeding_tonnes()
+
+    years.push(Year {
+      breeding_at_start,
+      latest_survey: published.surveys.last(),
+      quota,
+      landed,
+      recruits,
+      breeding_at_end: breeding,
+    })
+  }
+
+  years
+}
