@@ -1,0 +1,60 @@
+// Boils each trial down to an outcome, and a rule's outcomes down to a score.
+import sorted
+import ./amounts { Amount, checked }
+import ./trial { Year }
+
+// The amounts are yearly averages, in tonnes.
+pub data Outcome { landed: Amount, quota: Amount, change: Amount, has_collapsed: Bool }
+
+pub data Score {
+  name: Text,
+  average_catch: Amount,
+  poor_catch: Amount,     // one trial in ten has a lower average catch than this
+  swing: Amount,          // the average change from one year's catch to the next, over the average
+  quota_caught: Amount?,  // the share of all quota that was landed, if any quota was set
+  collapses: Size,
+  trials: Size,
+}
+
+fn mean(amounts: [F64]) -> Amount { checked(amounts.sum() / F64(amounts.size)) }
+
+pub fn Outcome.of(years: [Year], danger_tonnes: Amount) -> Outcome {
+  require years.size > 0
+
+  claim if succeeds {
+    result.has_collapsed == any year in years { year.breeding_at_end < danger_tonnes }
+  }
+
+  changes = List.filled_by(years.size - 1, at => (years[at + 1].landed - years[at].landed).abs())
+  Outcome {
+    landed: mean(years.map(year => F64(year.landed))),
+    quota: mean(years.map(year => F64(year.quota))),
+    change: if changes.is_empty() { 0.0 } else { mean(changes) },
+    has_collapsed: years.any(year => year.breeding_at_end < danger_tonnes),
+  }
+}
+
+pub fn Score.of(name: Str, outcomes: [Outcome]) -> Score {
+  require outcomes.size > 0
+
+  claim if succeeds {
+    result.collapses == outcomes.count(outcome => outcome.has_collapsed)
+  }
+
+  claim if succeeds { result.collapses <= result.trials == outcomes.size }
+
+  catches = outcomes.map(outcome => F64(outcome.landed))
+  some([poor_catch]) = sorted.quantiles(catches, [0.1]) else panic("there are catches, and no NaN")
+  average_catch = mean(catches)
+  average_change = mean(outcomes.map(outcome => F64(outcome.change)))
+  average_quota = mean(outcomes.map(outcome => F64(outcome.quota)))
+  Score {
+    name,
+    average_catch,
+    poor_catch,
+    swing: if average_catch > 0.0 { checked(average_change / average_catch) } else { 0.0 },
+    quota_caught: if average_quota > 0.0 { checked(average_catch / average_quota) } else { none },
+    collapses: outcomes.count(outcome => outcome.has_collapsed),
+    trials: outcomes.size,
+  }
+}

@@ -1,0 +1,53 @@
+fn year_with(landed: Amount, breeding_at_end: Amount) -> Year {
+  Year {
+    breeding_at_start: 1.0,
+    latest_survey: none,
+    quota: 40.0,
+    landed,
+    recruits: 0.0,
+    breeding_at_end,
+  }
+}
+
+fn catching(catches: [F64]) -> Outcome {
+  Outcome.of(catches.map(landed => year_with(landed, 500.0)), 100.0)
+}
+
+fn ending_at(stocks: [F64]) -> Outcome {
+  Outcome.of(stocks.map(tonnes => year_with(0.0, tonnes)), 100.0)
+}
+
+test "a collapse is any year that ends below the danger level" {
+  expect not ending_at([500.0, 100.0, 500.0]).has_collapsed
+  expect ending_at([500.0, 99.0, 500.0]).has_collapsed
+  expect ending_at([99.0, 500.0]).has_collapsed
+  expect ending_at([500.0, 99.0]).has_collapsed
+}
+
+test "a trial that falls again and again is one collapse" {
+  score = Score.of("", [ending_at([9.0, 9.0, 500.0, 9.0]), ending_at([500.0; 4])])
+  expect (score.collapses, score.trials) == (1, 2)
+}
+
+test "a score, worked out by hand" {
+  expect Score.of("a", [catching([10.0, 30.0, 20.0]), catching([0.0, 0.0, 0.0])]) == Score {
+    name: "a",
+    average_catch: 10.0,
+    poor_catch: 2.0,
+    swing: 0.75,
+    quota_caught: 0.25,
+    collapses: 0,
+    trials: 2,
+  }
+}
+
+test "steady catches have no swing, even if there's only one, or they're all nothing" {
+  expect Score.of("", [catching([7.0, 7.0]), catching([9.0, 9.0])]).swing == 0.0
+  expect Score.of("", [catching([7.0])]).swing == 0.0
+  expect Score.of("", [catching([0.0, 0.0])]).swing == 0.0
+}
+
+test "a fishery that never opens has no share of quota caught" {
+  closed = Outcome.of([Year { ..year_with(0.0, 500.0), quota: 0.0 }], 100.0)
+  expect Score.of("", [closed]).quota_caught is none
+}
