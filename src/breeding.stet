@@ -1,10 +1,11 @@
 // How many young fish a breeding stock gives on average, and where that leaves an unfished stock.
+import json { Json }
 import ./amounts { Amount, Positive, checked }
 import ./stock { Ages, Stock }
 
 pub type Shape = beverton_holt | ricker | hockey_stick
 
-pub data Curve {
+pub data Curve is Json {
   shape: Shape,
   max_recruits: Positive,
   // The breeding stock at which Beverton-Holt reaches half of its maximum, Ricker peaks and the

@@ -1,10 +1,11 @@
 // Everything that chance decides in a trial. It's drawn before any rule acts and knows nothing of
 // the rules, so they all meet the same years.
+import json { Json }
 import random { Rng }
 import ./amounts { Amount, Share, checked }
 
 // A lognormal factor whose average is 1.
-pub data Noise {
+pub data Noise is Json {
   cv: Amount,                // its standard deviation
   persistence: Share = 0.0,  // the correlation between one year's logarithm and the next's
 }
@@ -12,7 +13,7 @@ pub data Noise {
 pub type Boost = F64 where 1.0 <= it <= F64.max_value(), "must be 1 or more"
 
 // Each year has this chance of giving `boost` times the recruits of an ordinary year.
-pub data GoodYears { chance: Share, boost: Boost }
+pub data GoodYears is Json { chance: Share, boost: Boost }
 
 pub data Odds { breeding: Noise, good_years: GoodYears, survey: Noise }
 

@@ -1,9 +1,10 @@
 // The candidate rules. A quota depends on the published surveys and the last quota, and this module
 // has no way to reach the stock itself.
+import json { Json }
 import ./amounts { Amount, Share, checked }
 import ./surveys { Count, Published, Survey }
 
-pub data Rule {
+pub data Rule is Json {
   name: Text,
   method: Method,
   average_of: Count = 1,  // how many of the latest surveys go into the estimate
@@ -14,6 +15,7 @@ pub data Rule {
 // A rate is tonnes of quota for each tonne of estimated breeding stock. It can be above 1, since
 // fish that don't breed yet can be caught too.
 pub type Method = fixed(Fixed) | proportional(Proportional) | ramp(Ramp) | escapement(Escapement)
+pub Method is Json { tag = :member("type") }
 
 pub data Fixed { tonnes: Amount }
 

@@ -1,10 +1,11 @@
 // The true fish stock, and what fishing and a year's passing do to it.
+import json { Json }
 import ./amounts { Amount, Positive, Share, checked }
 
 const kg_per_tonne = 1000.0
 
 // What the fish of one age are like.
-pub data Age {
+pub data Age is Json {
   survival: Share,      // the share of those that weren't caught that live through the year
   weight_kg: Positive,  // the weight of one fish
   maturity: Share,      // the share that breed

@@ -1,0 +1,137 @@
+// Reads the user's scenario file, and checks that it describes a study that can be run.
+import json { Json }
+import ./amounts { Amount, Positive, Share, checked }
+import ./breeding { Curve }
+import ./luck { GoodYears, Noise, Odds }
+import ./quota_rules { Rule }
+import ./ranking { Limit }
+import ./stock { Ages, Stock }
+import ./surveys { Count, Delay, Programme }
+import ./trial { Fishery }
+
+pub data Scenario {
+  years: Count,
+  trials: Count,
+  seed: Int,
+  fishery: Fishery,
+  odds: Odds,
+  unfished_tonnes: Amount?,  // none if the stock dies out even without fishing
+  danger_tonnes: Amount,
+  limit: Limit,
+  rules: List<Rule>,
+}
+
+data File is Json {
+  years: Count = 50,
+  trials: Count = 1000,
+  seed: Int = 1,
+  ages: Ages,
+  breeding: Breeding,
+  start: Start = :share_of_unfished(1.0),
+  survey: Surveying,
+  opening_quota: Amount,
+  collapse: Collapse,
+  rules: List<Rule>,
+}
+
+data Breeding {
+  curve: Curve,
+  noise: Noise,
+  good_years: GoodYears = GoodYears { chance: 0.0, boost: 1.0 },
+}
+
+type Start = share_of_unfished(Amount) | fish(List<Amount>)
+
+data Surveying { noise: Noise, bias: Positive = 1.0, delay_years: Delay, every_years: Count = 1 }
+
+data Collapse { below: Danger, limit: Limit }
+
+type Danger = share_of_unfished(Share) | tonnes(Amount)
+
+// `path` says where in the file the mistake is, as in rules[2].name.
+pub data Invalid { path: Text, reason: Text }
+
+fn invalid(path: Str, reason: Str) -> Invalid { Invalid { path, reason } }
+
+fn no_unfished_level(path: Str) -> Invalid {
+  invalid(path, "there's no unfished level, since this stock dies out even without fishing")
+}
+
+fn check_names(rules: [Rule]) {
+  if rules.is_empty() { fail invalid("rules", "must have at least one rule") }
+
+  var names = Set<Text>()
+  for at, rule in rules {
+    name = rule.name.trim()
+    if name.is_empty() { fail invalid("rules[{at}].name", "can't be blank") }
+    if names.has(name) {
+      fail invalid("rules[{at}].name", "is the name of an earlier rule")
+    }
+
+    names.add(name)
+  }
+}
+
+fn Start.stock(self, ages: Ages, unfished: Stock?) -> Stock {
+  match self {
+    :fish(fish) => {
+      if fish.size != ages.size {
+        fail invalid("start.fish", "must have one number for each age")
+      }
+
+      Stock.new(ages, fish)
+    }
+    :share_of_unfished(share) => {
+      full = unfished else fail no_unfished_level("start")
+      Stock.new(ages, full.fish.map(fish => checked(fish * share)))
+    }
+  }
+}
+
+fn Danger.in_tonnes(self, unfished_tonnes: Amount?) -> Amount {
+  match self {
+    :tonnes(tonnes) => tonnes
+    :share_of_unfished(share) =>
+      share * (unfished_tonnes else fail no_unfished_level("collapse.below"))
+  }
+}
+
+pub fn parse(source: [u8]) -> Scenario {
+  file = json.decode_strict<File>(source, accepts_non_finite: false) catch e {
+    fail invalid(e.path, "{e.reason}")
+  }
+
+  check_names(file.rules)
+  oldest = file.ages.size - 1
+  if file.ages[oldest].survival == 1.0 {
+    fail invalid("ages[{oldest}].survival", "must be below 1, or the oldest fish would never die")
+  }
+
+  unfished = file.breeding.curve.unfished_stock(file.ages)
+  unfished_tonnes = unfished.map(stock => stock.breeding_tonnes())
+  survey = file.survey
+  Scenario {
+    years: file.years,
+    trials: file.trials,
+    seed: file.seed,
+    fishery: Fishery {
+      start: file.start.stock(file.ages, unfished),
+      curve: file.breeding.curve,
+      programme: Programme {
+        delay_years: survey.delay_years,
+        every_years: survey.every_years,
+        bias: survey.bias,
+      },
+      opening_quota: file.opening_quota,
+    },
+    odds: Odds {
+      breeding: file.breeding.noise,
+      good_years: file.breeding.good_years,
+      survey: survey.noise,
+    },
+    unfished_tonnes,
+    danger_tonnes: file.collapse.below.in_tonnes(unfished_tonnes),
+    limit: file.collapse.limit,
+    rules: file.rules,
+  }
+}

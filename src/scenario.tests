@@ -1,0 +1,79 @@
+import ./amounts { TooLarge }
+import ./quota_rules { Ramp }
+import ./samples { calm, calm_with, cod }
+
+fn mistake_in(source: Str) -> Text {
+  _ = parse(source) catch Invalid(e) { return "{e.path}: {e.reason}" }
+  "none"
+}
+
+fn mistake(before: Str, after: Str) -> Text { mistake_in(calm_with(before, after)) }
+
+test "each setting of the example goes where it belongs" {
+  scenario = parse(cod)
+  expect (scenario.years, scenario.trials, scenario.seed, scenario.limit) == (50, 1000, 1, 0.05)
+  expect scenario.fishery.programme == Programme { delay_years: 2, every_years: 1, bias: 1.1 }
+  expect scenario.fishery.opening_quota == 15000.0
+  expect scenario.odds == Odds {
+    breeding: Noise { cv: 0.4, persistence: 0.3 },
+    good_years: GoodYears { chance: 0.1, boost: 3.0 },
+    survey: Noise { cv: 0.25, persistence: 0.4 },
+  }
+
+  expect scenario.rules[5] == Rule {
+    name: "Ramp to 15%, steadied",
+    method: :ramp(Ramp { rate: 0.15, closed_below: 35000.0, full_above: 90000.0 }),
+    average_of: 2,
+    max_change: 0.15,
+  }
+}
+
+test "the stock starts unfished, at a share of that, or with given numbers" {
+  (start, fish) = each(
+    ("", [80.0, 80.0]),
+    (`"start": { "share_of_unfished": 0.25 },`, [20.0, 20.0]),
+    (`"start": { "fish": [3, 4] },`, [3.0, 4.0]),
+  )
+  expect parse(calm_with(`"years": 3,`, start)).fishery.start.fish == fish
+}
+
+test "the danger level is in tonnes, or a share of the unfished breeding stock" {
+  expect parse(calm).danger_tonnes == 45.0
+  expect parse(calm_with(`"tonnes": 45`, `"share_of_unfished": 0.25`)).danger_tonnes == 20.0
+}
+
+test "a stock that dies out anyway can be studied, but not in shares of its unfished level" {
+  dying = calm_with(`"bend_tonnes": 40`, `"bend_tonnes": 400`)
+  with_start = dying.replace(`"years": 3`, `"start": { "fish": [3, 4] }`)
+  expect parse(with_start).unfished_tonnes is none
+  expect mistake_in(dying).starts_with("start: there's no unfished level")
+  expect mistake_in(with_start.replace(`"tonnes": 45`, `"share_of_unfished": 0.2`))
+    .starts_with("collapse.below: there's no unfished level")
+}
+
+test mistake {
+  `"years": 3`, `"years": 0`               => "years: must be 1 or more"
+  `"trials": 4`, `"trails": 4`             => "trails: line 3: trails isn't allowed here. Did you mean trials?"
+  `"maturity": 1`, `"maturity": 1.5`       => "ages[1].maturity: must be from 0 to 1"
+  `"weight_kg": 1000`, `"weight_kg": 0`    => "ages[0].weight_kg: must be more than 0"
+  `"survival": 0.5`, `"survival": 1`       => "ages[1].survival: must be below 1, or the oldest fish would never die"
+  `"delay_years": 1`, `"delay_years": -1`  => "survey.delay_years: must be 0 or more"
+  `"opening_quota": 16,`, ""               => "opening_quota: is needed"
+  `"limit": 0.25`, `"limit": 5`            => "collapse.limit: must be from 0 to 1"
+  `"rate": 0.5`, `"rate": -0.5`            => "rules[2].method.rate: must be 0 or more"
+  `"rate": 0.5`, `"rate": 1e999`           => "rules[2].method.rate: is out of range"
+  `"proportional"`, `"ramp", "closed_below": 9, "full_above": 8` => "rules[2].method: closed_below can't be more than full_above"
+  `"proportional"`, `"guess"`              => "rules[2].method.type: must be fixed, proportional, ramp or escapement"
+  `"modest"`, `" "`                        => "rules[1].name: can't be blank"
+  `"modest"`, `"greedy"`                   => "rules[1].name: is the name of an earlier rule"
+  `"years": 3`, `"start": { "fish": [3] }` => "start.fish: must have one number for each age"
+}
+
+test "there has to be a rule" {
+  expect mistake_in(calm.cut_text(`"rules"`).0 + `"rules": [] }`)
+    == "rules: must have at least one rule"
+}
+
+test "an unfished stock that no float can hold is refused" {
+  expect parse(calm_with(`"max_recruits": 80`, `"max_recruits": 1e308`)) fails TooLarge {}
+}
