@@ -22,11 +22,11 @@
     "bias": 1.1,
     "delay_years": 2
   },
-  "opening_quota": 15000,
+  "opening_quota": 12000,
   "collapse": { "below": { "share_of_unfished": 0.15 }, "limit": 0.05 },
   "rules": [
+    { "name": "Fixed 8,000 t", "method": { "type": "fixed", "tonnes": 8000 } },
     { "name": "Fixed 12,000 t", "method": { "type": "fixed", "tonnes": 12000 } },
-    { "name": "Fixed 18,000 t", "method": { "type": "fixed", "tonnes": 18000 } },
     { "name": "Take 12%", "method": { "type": "proportional", "rate": 0.12 } },
     { "name": "Take 25%", "method": { "type": "proportional", "rate": 0.25 } },
     {
@@ -39,6 +39,6 @@
       "average_of": 2,
       "max_change": 0.15
     },
-    { "name": "Keep 70,000 t", "method": { "type": "escapement", "rate": 0.3, "reserve": 70000 } }
+    { "name": "Keep 70,000 t", "method": { "type": "escapement", "rate": 0.2, "reserve": 70000 } }
   ]
 }

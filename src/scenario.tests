@@ -13,7 +13,7 @@ test "each setting of the example goes where it belongs" {
   scenario = parse(cod)
   expect (scenario.years, scenario.trials, scenario.seed, scenario.limit) == (50, 1000, 1, 0.05)
   expect scenario.fishery.programme == Programme { delay_years: 2, every_years: 1, bias: 1.1 }
-  expect scenario.fishery.opening_quota == 15000.0
+  expect scenario.fishery.opening_quota == 12000.0
   expect scenario.odds == Odds {
     breeding: Noise { cv: 0.4, persistence: 0.3 },
     good_years: GoodYears { chance: 0.1, boost: 3.0 },

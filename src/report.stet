@@ -1,0 +1,83 @@
+// The comparison, as text for people.
+import unicode { Align }
+import ./amounts { Amount }
+import ./ranking { Ranking }
+import ./scenario { Scenario }
+import ./scores { Score }
+
+// Writes whole tonnes with commas, or three significant digits of an amount that's under 100.
+fn tonnes(amount: Amount) -> Text {
+  if amount.round().to_int() is not some(whole) { return "{amount}" }
+  if amount == 0.0 or amount >= 100.0 { return whole.with_commas() }
+  if amount < 0.001 { return "<0.001" }
+
+  places = [0.01, 0.1, 1.0, 10.0, 100.0].count(power => amount < power)
+  amount.to_fixed(places)
+}
+
+fn percent(share: F64) -> Text { "{(share * 100.0).to_fixed(1)}%" }
+
+fn introduction(scenario: Scenario) -> List<Text> {
+  start = scenario.fishery.start.breeding_tonnes()
+  unfished = match scenario.unfished_tonnes {
+    some(amount) => "{tonnes(amount)} t if unfished"
+    none => "none in the end even if unfished"
+  }
+
+  trials = scenario.trials.with_noun("trial", "trials")
+  allowed = ranking.allowed_collapses(scenario.limit, scenario.trials)
+
+  var lines: List<Text> = [
+    "{trials} of {scenario.years.with_noun("year", "years")}, seed {scenario.seed}",
+    "Breeding stock: {tonnes(start)} t at the start, {unfished}",
+    "Collapse: any year that ends below {tonnes(scenario.danger_tonnes)} t",
+    "Limit: at most {allowed.with_commas()} of {trials} may collapse",
+  ]
+  if start < scenario.danger_tonnes {
+    lines.push("The stock starts below that level, so it has only the first year to get above it.")
+  }
+
+  lines
+}
+
+const columns: List<Text> = [
+  "Rank",
+  "Rule",
+  "Average catch (t)",
+  "Poor trial (t)",
+  "Swing",
+  "Quota caught",
+  "Collapses",
+]
+
+const alignments: List<Align> = [:right, :left, :right, :right, :right, :right, :right]
+
+fn row(rank: Str, score: Score) -> List<Text> {
+  [
+    rank,
+    score.name,
+    tonnes(score.average_catch),
+    tonnes(score.poor_catch),
+    percent(score.swing),
+    score.quota_caught.map(share => percent(share)) else "-",
+    score.collapses.with_commas(),
+  ]
+}
+
+pub fn comparison(scenario: Scenario, results: Ranking) -> Text {
+  var rows: List<List<Text>> = [columns]
+  for at, score in results.ranked { rows.push(row("{at + 1}", score)) }
+  for score in results.excluded { rows.push(row("-", score)) }
+
+  // The two groups are laid out as one table, so that their columns line up.
+  table_text = unicode.format_table(rows, alignments)
+  var lines = introduction(scenario)
+  lines.push("")
+  if results.ranked.is_empty() { lines.push("No rule stays within the collapse limit.\n") }
+  for at, line in table_text.lines() {
+    if at == 1 + results.ranked.size { lines.push("\nExcluded, for collapsing too often:") }
+    lines.push(line)
+  }
+
+  lines.join("\n") + "\n"
+}
