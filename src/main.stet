@@ -1,4 +1,4 @@
-// quota SCENARIO [--years N] [--trials N] [--seed N]
+// quota SCENARIO [--years N] [--trials N] [--seed N] [--trace N]
 import cli
 import io
 import system
@@ -7,6 +7,7 @@ import ./report
 import ./scenario { Invalid, Scenario }
 import ./study
 import ./surveys { Count }
+import ./trace_csv
 
 // Compares catch-setting rules on a simulated fish stock that managers see only through noisy, late
 // surveys.
@@ -15,9 +16,12 @@ data Options {
   years: Count?,         // years in each trial, in place of the scenario's
   trials: Count?,        // number of trials, in place of the scenario's
   seed: Int?,            // random seed, in place of the scenario's
+  trial: Count?,         // print trial N year by year as CSV, in place of the comparison
 }
 
-Options is cli.Cli { file as "SCENARIO" }
+Options is cli.Cli { file as "SCENARIO", trial as "--trace" }
+
+data NoSuchTrial { last: Count }
 
 fn read_scenario(options: Options) -> Scenario {
   given = scenario.parse(io.reader_or_stdin(options.file.path()).read_all())
@@ -31,7 +35,10 @@ fn read_scenario(options: Options) -> Scenario {
 
 fn run(options: Options) -> Text {
   given = read_scenario(options)
-  report.comparison(given, study.compare(given))
+  number = options.trial else return report.comparison(given, study.compare(given))
+  if number > given.trials { fail NoSuchTrial { last: given.trials } }
+
+  trace_csv.trial_by_year(given, number)
 }
 
 // Prints the message on standard error, with any control characters escaped, and returns the code.
@@ -46,6 +53,7 @@ fn main() -> u8 {
       Invalid(e) =>
         report_error(1, if e.path.is_empty() { e.reason } else { "{e.path}: {e.reason}" })
       TooLarge(_) => report_error(1, "the scenario's numbers grow too large to calculate with")
+      NoSuchTrial(e) => report_error(2, "--trace must be a trial from 1 to {e.last}")
       io.Error(e) => report_error(2, "{e}")
     }
   }

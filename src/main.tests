@@ -61,6 +61,25 @@ test "a rule's name can't forge a line of the table" with scenarios {
   })
 }
 
+const calm_trace = """
+  rule,year,breeding_tonnes,survey_year,survey_tonnes,quota_tonnes,catch_tonnes,recruits,end_breeding_tonnes
+  greedy,1,80,,,100,80,80,40
+  greedy,2,40,1,80,100,40,80,40
+  modest,1,80,,,10,10,80,75
+  modest,2,75,1,80,10,10,80,72.5
+  half,1,80,,,16,16,80,72
+  half,2,72,1,80,40,40,80,56
+
+  """
+
+test "--trace prints one trial's years for each rule" with scenarios {
+  with_tool(() => {
+    expect run_command("calm.json --years 2 --trace 4") == CommandResult { stdout: calm_trace }
+    expect run_command("calm.json --trace 5")
+      == CommandResult { exit_code: 2, stderr: "quota: --trace must be a trial from 1 to 4\n" }
+  })
+}
+
 test "a mistake in the scenario exits with 1" with scenarios {
   with_tool(() => {
     expect run_command("-", input: calm_with(`"limit": 0.25`, `"limit": 25`))
