@@ -1,5 +1,8 @@
+import ./breeding { Shape }
+import ./model
+import ./report
 import ./samples { calm, cod }
-import ./scenario { parse }
+import ./scenario { Invalid, parse }
 
 fn short_cod(seed: Int) -> Scenario { Scenario { ..parse(cod), years: 12, trials: 6, seed } }
 
@@ -53,4 +56,83 @@ test "every rule meets the same luck in a trial, and the next trial's is differe
     expect luck_met(scenario, rule, 1) == first
     expect luck_met(scenario, rule, 2) != first
   }
+}
+
+type Few = Int where 0 <= it <= 4
+
+test "scores match a plain model" (seed: Int, shape: Shape, delay: Few, gap: Few, greed: Few) {
+  var scenario = short_cod(seed)
+  scenario.fishery.curve.shape = shape
+  scenario.fishery.programme.delay_years = delay
+  scenario.fishery.programme.every_years = gap + 1
+  scenario.fishery.opening_quota = 12_000.0 * F64(greed)
+
+  for rule in scenario.rules {
+    var totals = model.Totals {}
+    for number in 1..=6 {
+      model.add_trial(edit totals, scenario, rule, luck.draw(scenario.odds, seed, number, 12))
+    }
+
+    actual = score(scenario, rule)
+    average_catch = totals.landed / (6.0 * 12.0)
+    expect actual.collapses == totals.collapses
+    expect actual.average_catch.is_near(average_catch, 1e-6)
+    expect (actual.swing * average_catch).is_near(totals.change / (6.0 * 11.0), 1e-6)
+    expect ((actual.quota_caught else 0.0) * totals.quota).is_near(totals.landed, 1e-4)
+  }
+}
+
+table Extreme   | text: Str {
+  zero          | "0"
+  negative_zero | "-0.0"
+  smallest      | "5e-324"
+  tiny          | "1e-200"
+  one           | "1"
+  vast          | "1e200"
+  largest       | "1.7976931348623157e308"
+}
+
+// Returns the example with some of its settings replaced. Only settings that are floats are chosen.
+fn extreme_cod(changes: [(u8, Extreme)]) -> Text {
+  var parts = (cod.utf8() else panic("the example is text")).split(':').map(part => "{part}")
+  whole_numbers = [`"years"`, `"trials"`, `"seed"`, `"delay_years"`, `"average_of"`, `"limit"`]
+  var floats = List<Int>()
+  for at in 1..parts.size {
+    if parts[at][1].is_digit() and not whole_numbers.any(name => parts[at - 1].ends_with(name)) {
+      floats.push(at)
+    }
+  }
+
+  for (choice, extreme) in changes {
+    at = floats[Int(choice) % floats.size]
+    rest = parts[at].trim_start()
+    end = rest.find_in(ascii_set(", \n")) else panic("something follows each number")
+    parts[at] = " {extreme.text}{rest[end..]}"
+  }
+
+  parts.join(":")
+}
+
+fn expect_sound_report_or_refusal(source: Str) {
+  text = {
+    scenario = Scenario { ..parse(source), years: 6, trials: 2 }
+    report.comparison(scenario, compare(scenario))
+  } catch e {
+    if e is Invalid(mistake) { expect not mistake.path.is_empty() }
+    return
+  }
+
+  expect not text.contains("NaN") and not text.contains("inf")
+}
+
+test "any one extreme setting gives a report or a refusal" {
+  set_time_limit(120s)
+  extreme = each(Extreme.all)
+  for choice in 0..60 {
+    expect_sound_report_or_refusal(extreme_cod([(u8(choice), extreme)]))
+  }
+}
+
+test "so do several at once" (changes: List<(u8, Extreme)>) {
+  expect_sound_report_or_refusal(extreme_cod(changes))
 }

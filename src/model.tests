@@ -1,0 +1,81 @@
+// A slow, plain version of a whole study, written from README.md. It takes the trials' luck as
+// given, and calls nothing else of the program's.
+import ./luck { YearLuck }
+import ./quota_rules { Rule }
+import ./scenario { Scenario }
+
+pub data Totals { landed: F64 = 0.0, change: F64 = 0.0, quota: F64 = 0.0, collapses: Int = 0 }
+
+fn recruits(scenario: Scenario, tonnes: F64) -> F64 {
+  curve = scenario.fishery.curve
+  bend = curve.bend_tonnes
+  match curve.shape {
+    :beverton_holt => curve.max_recruits * tonnes / (bend + tonnes)
+    :ricker => curve.max_recruits * tonnes / bend * (1.0 - tonnes / bend).exp()
+    :hockey_stick => curve.max_recruits * min(tonnes, bend) / bend
+  }
+}
+
+fn next_quota(rule: Rule, published: [F64], last: F64) -> F64 {
+  if published.is_empty() and rule.method is not :fixed(_) { return last }
+
+  recent = published[max(published.size - rule.average_of, 0)..]
+  estimate = recent.sum() / F64(recent.size)
+  (wanted, is_low): (F64, Bool) = match rule.method {
+    :fixed(m) => (m.tonnes, false)
+    :proportional(m) => (m.rate * estimate, false)
+    :ramp(m) => {
+      way_up = (estimate - m.closed_below) / (m.full_above - m.closed_below)
+      (m.rate * estimate * way_up.clamp(0.0, 1.0), estimate < m.full_above)
+    }
+    :escapement(m) => (m.rate * max(estimate - m.reserve, 0.0), estimate <= m.reserve)
+  }
+
+  if rule.max_change is some(change) and not is_low and last > 0.0 {
+    max(last * (1.0 - change), min(wanted, last * (1.0 + change)))
+  } else {
+    wanted
+  }
+}
+
+pub fn add_trial(edit totals: Totals, scenario: Scenario, rule: Rule, luck: [YearLuck]) {
+  ages = scenario.fishery.start.ages
+  programme = scenario.fishery.programme
+  var fish = scenario.fishery.start.fish.map(count => F64(count))
+  var quota: F64 = scenario.fishery.opening_quota
+  var truths = List<F64>(), catches = List<F64>()
+
+  // The last pass only measures the stock that the last year left.
+  for year in 0..=luck.size {
+    tonnes = List.filled_by(ages.size, at => fish[at] * ages[at].weight_kg / 1000.0)
+    truths.push(List.filled_by(ages.size, at => tonnes[at] * ages[at].maturity).sum())
+    if year == luck.size { break }
+
+    var published = List<F64>()
+    for made in 0..=year {
+      if made % programme.every_years == 0 and made + programme.delay_years <= year {
+        published.push(truths[made] * programme.bias * luck[made].survey)
+      }
+    }
+
+    quota = next_quota(rule, published, quota)
+    totals.quota += quota
+
+    most = List.filled_by(ages.size, at => tonnes[at] * ages[at].catchability).sum()
+    effort = if most == 0.0 { 0.0 } else { min(quota / most, 1.0) }
+    var next = List.filled(ages.size, 0.0), landed = 0.0
+    next[0] = recruits(scenario, truths[year]) * luck[year].breeding
+    for at, age in ages {
+      landed += tonnes[at] * age.catchability * effort
+      next[min(at + 1, ages.size - 1)] += fish[at] * (1.0 - age.catchability * effort)
+        * age.survival
+    }
+
+    fish = next
+    catches.push(landed)
+  }
+
+  totals.landed += catches.sum()
+  for at in 1..catches.size { totals.change += (catches[at] - catches[at - 1]).abs() }
+  if truths[1..].any(tonnes => tonnes < scenario.danger_tonnes) { totals.collapses += 1 }
+}
