@@ -13,13 +13,33 @@ pub fn history(scenario: Scenario, rule: Rule, number: Int) -> List<Year> {
   trial.run(scenario.fishery, rule, years)
 }
 
+spec fn fell_low(years: [Year], danger_tonnes: F64) -> Bool {
+  any year in years { year.breeding_at_end < danger_tonnes }
+}
+
 fn outcome(scenario: Scenario, rule: Rule, number: Int) -> Outcome {
+  claim if succeeds {
+    result.has_collapsed == fell_low(history(scenario, rule, number), scenario.danger_tonnes)
+  }
+
   Outcome.of(history(scenario, rule, number), scenario.danger_tonnes)
+}
+
+spec fn has_collapsed(scenario: Scenario, rule: Rule, number: Int) -> Bool {
+  1 <= number <= scenario.trials
+    and outcome(scenario, rule, number) returns ended
+    and ended.has_collapsed
 }
 
 fn score(scenario: Scenario, rule: Rule) -> Score {
   // Each trial counts at most once as a collapse.
   claim if succeeds { result.collapses <= result.trials == scenario.trials }
+
+  // Every trial that collapsed is counted, and no other.
+  claim if succeeds {
+    result.collapses
+      == range_list(0, scenario.trials).count(at => has_collapsed(scenario, rule, at + 1))
+  }
 
   outcomes = parallel.filled_by(scenario.trials, at => outcome(scenario, rule, at + 1))
   Score.of(rule.name, outcomes)
@@ -34,6 +54,13 @@ pub fn compare(scenario: Scenario) -> Ranking {
   claim if succeeds {
     every score in result.ranked {
       score.collapses * 1_000_000_000 <= scenario.limit.units * scenario.trials
+    }
+  }
+
+  // No other rule is excluded.
+  claim if succeeds {
+    every score in result.excluded {
+      score.collapses * 1_000_000_000 > scenario.limit.units * scenario.trials
     }
   }
 
