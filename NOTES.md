@@ -18,3 +18,20 @@
 5. The comparison is fair: every rule meets the same breeding years and the same survey errors, and
    its results don't depend on which other rules I list.
 6. The same scenario and seed always give the same report.
+
+## Other rules
+- A tie in average catch goes to fewer collapses, then the smaller swing, then the earlier rule.
+  Catches are compared before they're rounded for the report.
+- Excluded rules are listed in the scenario's order. A study in which all are excluded exits with 0.
+- A breeding stock exactly at the danger level hasn't collapsed.
+- A collapse doesn't end a trial, and the years after it count toward the catch.
+- Swing is 0 if there's one year or no catch. The step from the opening quota isn't part of it.
+- `max_change` starts from the opening quota, and applies to a fixed rule too. After a deep cut that
+  stops short of 0, it slows the quota's recovery.
+- More years or more trials extend the same luck. A change to the survey settings leaves the
+  breeding luck as it was, and the reverse.
+- A stock that dies out even without fishing has no unfished level, so its start has to be given in
+  fish and its danger level in tonnes.
+- Unknown settings, blank or repeated rule names, and a limit with over nine decimal places are
+  refused.
+- `-` in place of the scenario's file reads standard input. Output that can't be written exits with 3.
