@@ -4,7 +4,7 @@ import io
 import system
 import ./amounts { TooLarge }
 import ./report
-import ./scenario { Invalid, Scenario }
+import ./scenario { Invalid, Length, Scenario }
 import ./study
 import ./surveys { Count }
 import ./trace_csv
@@ -13,8 +13,8 @@ import ./trace_csv
 // surveys.
 data Options {
   file: cli.FileOrDash,  // the scenario, in JSON, or - for standard input
-  years: Count?,         // years in each trial, in place of the scenario's
-  trials: Count?,        // number of trials, in place of the scenario's
+  years: Length?,        // years in each trial, in place of the scenario's
+  trials: Length?,       // number of trials, in place of the scenario's
   seed: Int?,            // random seed, in place of the scenario's
   trial: Count?,         // print trial N year by year as CSV, in place of the comparison
 }

@@ -105,6 +105,22 @@ test "a missing file or a wrong option exits with 2" with scenarios {
   })
 }
 
+test "more years or trials than any list could hold are refused" with scenarios {
+  with_tool(() => {
+    for name in ["years", "trials"] {
+      refusal = run_command("calm.json --{name} 92337203685477580")
+      expect refusal.exit_code == 2
+        and refusal.stderr.contains("more than could ever fit in memory")
+    }
+
+    expect run_command("-", input: calm_with(`"years": 3`, `"years": 92337203685477580`))
+      == CommandResult {
+        exit_code: 1,
+        stderr: "quota: years: is more than could ever fit in memory\n",
+      }
+  })
+}
+
 test "a reader that goes away ends the tool with 141" with scenarios {
   with_tool(() => {
     process = start_command("calm.json")

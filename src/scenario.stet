@@ -9,9 +9,12 @@ import ./stock { Ages, Stock }
 import ./surveys { Count, Delay, Programme }
 import ./trial { Fishery }
 
+// A number of years or of trials. Each gets an item in a list, and no list can be longer than this.
+pub type Length = Count where it <= 1 << 48, "is more than could ever fit in memory"
+
 pub data Scenario {
-  years: Count,
-  trials: Count,
+  years: Length,
+  trials: Length,
   seed: Int,
   fishery: Fishery,
   odds: Odds,
@@ -22,8 +25,8 @@ pub data Scenario {
 }
 
 data File is Json {
-  years: Count = 50,
-  trials: Count = 1000,
+  years: Length = 50,
+  trials: Length = 1000,
   seed: Int = 1,
   ages: Ages,
   breeding: Breeding,
