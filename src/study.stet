@@ -42,6 +42,9 @@ fn score(scenario: Scenario, rule: Rule) -> Score {
   }
 
   outcomes = parallel.filled_by(scenario.trials, at => outcome(scenario, rule, at + 1))
+
+  // Matching the outcomes to the trials one by one keeps the proof of the count quick.
+  prove every at, ended in outcomes { ended.has_collapsed == has_collapsed(scenario, rule, at + 1) }
   Score.of(rule.name, outcomes)
 }
 
