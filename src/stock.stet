@@ -33,7 +33,18 @@ fn Stock.weigh(self, share_of: fn(Age) -> Share) -> Amount {
   checked(kg / kg_per_tonne)
 }
 
-pub fn Stock.breeding_tonnes(self) -> Amount { @weigh(age => age.maturity) }
+// The weight in tonnes of the mature fish.
+pub spec fn breeding_weight(ages: [Age], fish: [F64]) -> F64 {
+  require fish.size == ages.size
+
+  range_list(0, ages.size).sum(at => fish[at] * ages[at].maturity * ages[at].weight_kg) / 1000.0
+}
+
+pub fn Stock.breeding_tonnes(self) -> Amount {
+  claim if succeeds { identical(result, breeding_weight(@ages, @fish)) }
+
+  @weigh(age => age.maturity)
+}
 
 // Catches the quota, or all that the fleet can catch if that's less. Each age gives up fish in
 // proportion to its catchability.
@@ -64,12 +75,36 @@ fn part_of(whole: Amount, share: Share) -> Amount {
   whole * share
 }
 
+// The number of fish that reach an age: the recruits, or the survivors of the age below.
+spec fn reaching(ages: [Age], fish: [F64], recruits: F64, at: Int) -> F64 {
+  require 0 <= at < ages.size == fish.size
+
+  if at == 0 { recruits } else { fish[at - 1] * ages[at - 1].survival }
+}
+
+// The fish of each age a year later. The last age also keeps its own survivors.
+pub spec fn a_year_older(ages: [Age], fish: [F64], recruits: F64) -> [F64] {
+  require fish.size == ages.size
+
+  range_list(0, ages.size).map(at => {
+    newcomers = reaching(ages, fish, recruits, at)
+    if at == ages.size - 1 { newcomers + fish[at] * ages[at].survival } else { newcomers }
+  })
+}
+
 // Some fish die of natural causes, the rest grow a year older, and the recruits join as the
 // youngest.
 pub fn Stock.grow_older(edit self, recruits: Amount) {
+  claim identical(@ages, old @ages)
+  claim if succeeds { identical(@fish, a_year_older(@ages, old @fish, recruits)) }
+
   var arriving = recruits
   oldest = @fish.size - 1
   for at in 0..oldest {
+    invariant identical(arriving, reaching(@ages, old @fish, recruits, at))
+    invariant every i in 0..at { identical(@fish[i], reaching(@ages, old @fish, recruits, i)) }
+    invariant every i in at..@fish.size { identical(@fish[i], (old @fish)[i]) }
+
     arriving = replace(edit @fish[at], arriving) * @ages[at].survival
   }
 
