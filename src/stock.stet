@@ -62,8 +62,15 @@ pub fn Stock.harvest(edit self, quota: Amount) -> Catch {
     every at, caught in result.fish { @fish[at] == (old @fish)[at] - caught }
   }
 
+  // A closed fishery catches nothing.
+  claim if succeeds and quota == 0.0 {
+    every caught in result.fish { caught == 0.0 }
+  }
+
   catchable = @weigh(age => age.catchability)
-  effort = if quota >= catchable { 1.0 } else { quota / catchable }
+
+  // Very light fish can round to no weight at all, and a quota of nothing mustn't take those.
+  effort = if quota == 0.0 { 0.0 } else if quota >= catchable { 1.0 } else { quota / catchable }
   caught = List.filled_by(@fish.size, at => part_of(@fish[at], @ages[at].catchability * effort))
   for at, edit present in @fish { present -= caught[at] }
   Catch { fish: caught, tonnes: min(quota, catchable) }

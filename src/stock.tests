@@ -32,6 +32,13 @@ test "an empty sea gives no catch" {
   expect stock.harvest(each(0.0, 5.0)) == Catch { fish: [0.0, 0.0, 0.0], tonnes: 0.0 }
 }
 
+test "a closed fishery catches nothing, even of fish too light to weigh" {
+  fry = Age { survival: 0.5, weight_kg: 5e-324, maturity: 0.0, catchability: 1.0 }
+  var stock = Stock.new([fry], [100.0])
+  expect stock.harvest(0.0) == Catch { fish: [0.0], tonnes: 0.0 }
+  expect stock.fish == [100.0]
+}
+
 test "survivors move up an age, and gather in the oldest" {
   var stock = three_ages()
   stock.grow_older(100.0)
