@@ -46,10 +46,48 @@ pub fn Stock.breeding_tonnes(self) -> Amount {
   @weigh(age => age.maturity)
 }
 
+// The tonnes that the fleet would catch in a year of fishing flat out.
+pub spec fn catchable_weight(ages: [Age], fish: [F64]) -> F64 {
+  require fish.size == ages.size
+
+  range_list(0, ages.size).sum(at => fish[at] * ages[at].catchability * ages[at].weight_kg) / 1000.0
+}
+
+fn Stock.catchable_tonnes(self) -> Amount {
+  claim if succeeds { identical(result, catchable_weight(@ages, @fish)) }
+
+  @weigh(age => age.catchability)
+}
+
+// The fish of each age that are caught under a quota.
+pub spec fn catch_at_age(ages: [Age], fish: [F64], quota: F64) -> [F64] {
+  require fish.size == ages.size
+
+  most = catchable_weight(ages, fish)
+  effort = if quota == 0.0 { 0.0 } else if quota < most { quota / most } else { 1.0 }
+  range_list(0, ages.size).map(at => fish[at] * (ages[at].catchability * effort))
+}
+
+// The fish of each age that a catch leaves in the sea.
+pub spec fn uncaught(fish: [F64], caught: [F64]) -> [F64] {
+  require caught.size == fish.size
+
+  range_list(0, fish.size).map(at => fish[at] - caught[at])
+}
+
 // Catches the quota, or all that the fleet can catch if that's less. Each age gives up fish in
 // proportion to its catchability.
 pub fn Stock.harvest(edit self, quota: Amount) -> Catch {
+  claim identical(@ages, old @ages)
   claim if succeeds { result.tonnes <= quota }
+  claim if succeeds {
+    result.tonnes == min(quota, catchable_weight(@ages, old @fish))
+  }
+
+  claim if succeeds {
+    identical(result.fish, catch_at_age(@ages, old @fish, quota))
+  }
+
   claim if succeeds { result.fish.size == @fish.size == (old @fish).size }
 
   // The catch at any age never exceeds the fish present.
@@ -58,16 +96,14 @@ pub fn Stock.harvest(edit self, quota: Amount) -> Catch {
   }
 
   // The fish that are caught leave the stock, and no others do.
-  claim if succeeds {
-    every at, caught in result.fish { @fish[at] == (old @fish)[at] - caught }
-  }
+  claim if succeeds { identical(@fish, uncaught(old @fish, result.fish)) }
 
   // A closed fishery catches nothing.
   claim if succeeds and quota == 0.0 {
     every caught in result.fish { caught == 0.0 }
   }
 
-  catchable = @weigh(age => age.catchability)
+  catchable = @catchable_tonnes()
 
   // Very light fish can round to no weight at all, and a quota of nothing mustn't take those.
   effort = if quota == 0.0 { 0.0 } else if quota >= catchable { 1.0 } else { quota / catchable }
