@@ -1,4 +1,6 @@
 // The true fish stock, and what fishing and a year's passing do to it.
+part proofs/landed_weight
+
 import json { Json }
 import ./amounts { Amount, Positive, Share, checked }
 
@@ -59,12 +61,16 @@ fn Stock.catchable_tonnes(self) -> Amount {
   @weigh(age => age.catchability)
 }
 
+// How hard the fleet fishes, from 0 for not at all to 1 for flat out.
+spec fn effort_for(quota: F64, catchable: F64) -> F64 {
+  if quota == 0.0 { 0.0 } else if quota < catchable { quota / catchable } else { 1.0 }
+}
+
 // The fish of each age that are caught under a quota.
 pub spec fn catch_at_age(ages: [Age], fish: [F64], quota: F64) -> [F64] {
   require fish.size == ages.size
 
-  most = catchable_weight(ages, fish)
-  effort = if quota == 0.0 { 0.0 } else if quota < most { quota / most } else { 1.0 }
+  effort = effort_for(quota, catchable_weight(ages, fish))
   range_list(0, ages.size).map(at => fish[at] * (ages[at].catchability * effort))
 }
 
@@ -74,6 +80,23 @@ pub spec fn uncaught(fish: [F64], caught: [F64]) -> [F64] {
 
   range_list(0, fish.size).map(at => fish[at] - caught[at])
 }
+
+// The weight in tonnes of some fish of each age.
+pub spec fn total_weight(ages: [Age], fish: [F64]) -> F64 {
+  require fish.size == ages.size
+
+  range_list(0, ages.size).sum(at => fish[at] * ages[at].weight_kg) / 1000.0
+}
+
+// The bound on rounding needs limits on the numbers. These are far beyond any real stock.
+pub spec fn is_lifelike(ages: [Age], fish: [F64]) -> Bool {
+  fish.size == ages.size <= 1000
+    and (every count in fish { 0.0 <= count <= 1e20 })
+    and (every age in ages { age.weight_kg <= 1e6 })
+}
+
+// Two weights in tonnes differ by at most a billionth, plus a microgram.
+pub spec fn is_same_weight(a: F64, b: F64) -> Bool { (a - b).abs() <= 1e-9 * a + 1e-12 }
 
 // Catches the quota, or all that the fleet can catch if that's less. Each age gives up fish in
 // proportion to its catchability.
@@ -97,6 +120,13 @@ pub fn Stock.harvest(edit self, quota: Amount) -> Catch {
 
   // The fish that are caught leave the stock, and no others do.
   claim if succeeds { identical(@fish, uncaught(old @fish, result.fish)) }
+
+  // The tonnes landed are the weight of the fish caught.
+  claim if succeeds and is_lifelike(@ages, old @fish) {
+    is_same_weight(result.tonnes, total_weight(@ages, result.fish))
+  } by {
+    catch_weighs_what_is_landed(@ages, old @fish, quota)
+  }
 
   // A closed fishery catches nothing.
   claim if succeeds and quota == 0.0 {
