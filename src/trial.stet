@@ -3,8 +3,9 @@ import ./amounts { Amount, checked }
 import ./breeding { Curve }
 import ./luck { YearLuck }
 import ./quota_rules { Rule }
-import ./stock { Stock }
+import ./stock { Stock, breeding_weight }
 import ./surveys { Office, Programme, Survey }
+import ./true_stock { fish_after, has_bred, is_fished, is_weighed }
 
 // All that a trial needs apart from its rule and its luck.
 pub data Fishery {
@@ -31,6 +32,20 @@ pub fn run(fishery: Fishery, rule: Rule, luck: [YearLuck]) -> List<Year> {
     every year in result { year.landed <= year.quota }
   }
 
+  // Every year's figures are those of one stock, which is fished exactly once a year.
+  spec start = fishery.start
+  claim if succeeds {
+    every at, year in result { is_weighed(year, start, result[..at]) }
+  }
+
+  claim if succeeds {
+    every at, year in result { is_fished(year, start, result[..at]) }
+  }
+
+  claim if succeeds {
+    every at, year in result { has_bred(year, fishery.curve, luck[at]) }
+  }
+
   // The rule is asked once a year, and is shown only surveys whose delay has passed by that year.
   claim if succeeds { Rule.quota.calls.size == luck.size }
   claim before Rule.quota(_, published, _) {
@@ -43,6 +58,11 @@ pub fn run(fishery: Fishery, rule: Rule, luck: [YearLuck]) -> List<Year> {
   var quota = fishery.opening_quota, breeding = stock.breeding_tonnes()
   var years = List<Year>()
   for year_luck in luck {
+    invariant identical(stock.ages, start.ages) and identical(stock.fish, fish_after(start, years))
+    invariant identical(breeding, breeding_weight(stock.ages, stock.fish))
+    invariant every at, year in years { is_weighed(year, start, years[..at]) }
+    invariant every at, year in years { is_fished(year, start, years[..at]) }
+
     breeding_at_start = breeding
     office.start_year(breeding_at_start, year_luck.survey)
     published = office.published()

@@ -1,0 +1,52 @@
+// What a trial's years have to say about the true stock. Only claims use this module.
+import ./breeding { Curve }
+import ./luck { YearLuck }
+import ./stock { Age, Stock }
+import ./trial { Year }
+
+// In a year the fish are fished once, under that year's quota, and then grow older.
+spec fn at_end_of(year: Year, ages: [Age], fish: [F64]) -> [F64] {
+  require ages.size == fish.size
+
+  caught = stock.catch_at_age(ages, fish, year.quota)
+  stock.a_year_older(ages, stock.uncaught(fish, caught), year.recruits)
+}
+
+// The true fish of each age after some years. Only the years' quotas and recruits are read.
+pub spec fn fish_after(start: Stock, years: [Year]) -> [F64] {
+  claim result.size == start.ages.size
+
+  last = years.last() else return start.fish
+  at_end_of(last, start.ages, fish_after(start, years[..years.size - 1]))
+}
+
+// The year's breeding stocks are the weights of the mature fish that it began and ended with.
+pub spec fn is_weighed(year: Year, start: Stock, earlier: [Year]) -> Bool {
+  opaque
+
+  ages = start.ages
+  fish = fish_after(start, earlier)
+  identical(year.breeding_at_start, stock.breeding_weight(ages, fish))
+    and identical(year.breeding_at_end, stock.breeding_weight(ages, at_end_of(year, ages, fish)))
+}
+
+// The year landed its quota or all that could be caught. The catch at each age was there to be
+// caught, and it weighs what was landed.
+pub spec fn is_fished(year: Year, start: Stock, earlier: [Year]) -> Bool {
+  opaque
+
+  ages = start.ages
+  fish = fish_after(start, earlier)
+  caught = stock.catch_at_age(ages, fish, year.quota)
+  year.landed == min(year.quota, stock.catchable_weight(ages, fish))
+    and (every at in 0..fish.size { 0.0 <= caught[at] <= fish[at] })
+    and if stock.is_lifelike(ages, fish) {
+      stock.is_same_weight(year.landed, stock.total_weight(ages, caught))
+    }
+}
+
+// The year's recruits come from its own breeding stock and its own luck.
+pub spec fn has_bred(year: Year, curve: Curve, luck: YearLuck) -> Bool {
+  curve.recruits(year.breeding_at_start) returns average
+    and identical(year.recruits, average * luck.breeding)
+}
