@@ -2,7 +2,7 @@
 // has no way to reach the stock itself.
 import json { Json }
 import ./amounts { Amount, Share, checked }
-import ./surveys { Count, Published, Survey }
+import ./surveys { Count, Published, Survey, figures_of }
 
 pub data Rule is Json {
   name: Text,
@@ -45,8 +45,33 @@ fn Escapement.advise(self, estimate: Amount) -> Advice {
   Advice { tonnes: checked(@rate * (estimate - @reserve)) }
 }
 
+spec fn Method.asks_for(self, estimate: F64) -> F64 {
+  match self {
+    :fixed(m) => m.tonnes
+    :proportional(m) => m.rate * estimate
+    :ramp(m) if estimate >= m.full_above => m.rate * estimate
+    :ramp(m) if estimate <= m.closed_below => 0.0
+    :ramp(m) => m.rate * ((estimate - m.closed_below) / (m.full_above - m.closed_below)) * estimate
+    :escapement(m) => if estimate > m.reserve { m.rate * (estimate - m.reserve) } else { 0.0 }
+  }
+}
+
+spec fn Method.is_alarmed_by(self, estimate: F64) -> Bool {
+  self is :ramp(ramp) and estimate < ramp.full_above
+    or self is :escapement(escapement) and estimate <= escapement.reserve
+}
+
 // Returns none if the method needs an estimate and there isn't one yet.
 fn Method.advise(self, estimate: Amount?) -> Advice? {
+  claim if succeeds {
+    (result is none) == (estimate is none and self is not :fixed(_))
+  }
+
+  claim if succeeds and result is some(advice) {
+    identical(advice.tonnes, @asks_for(estimate else 0.0))
+      and advice.is_urgent == @is_alarmed_by(estimate else 0.0)
+  }
+
   match self {
     :fixed(fixed) => Advice { tonnes: fixed.tonnes }
     :proportional(proportional) => Advice { tonnes: checked(proportional.rate * (try estimate)) }
@@ -56,13 +81,56 @@ fn Method.advise(self, estimate: Amount?) -> Advice? {
 }
 
 fn mean_tonnes(surveys: [Survey]) -> Amount? {
+  claim if succeeds { (result is none) == surveys.is_empty() }
+  claim if succeeds and result is some(mean) {
+    identical(mean, figures_of(surveys).sum() / F64(surveys.size))
+  } by {
+    sum_of_figures(surveys)
+  }
+
   if surveys.is_empty() { return none }
 
   checked(surveys.sum(survey => F64(survey.tonnes)) / F64(surveys.size))
 }
 
+// The mean of the latest figures, or none if there are none.
+pub spec fn Rule.estimate(self, figures: [F64]) -> F64? {
+  count = min(@average_of, figures.size)
+  if count == 0 { return none }
+
+  figures[figures.size - count..].sum() / F64(count)
+}
+
+// The quota as README.md gives it, from the published figures, oldest first, and the last quota.
+pub spec fn Rule.quota_for(self, figures: [F64], last_quota: F64) -> F64 {
+  opaque
+
+  if figures.is_empty() and @method is not :fixed(_) { return last_quota }
+
+  estimate = @estimate(figures) else 0.0
+  wanted = @method.asks_for(estimate)
+  max_change = @max_change else return wanted
+  if @method.is_alarmed_by(estimate) or last_quota == 0.0 { return wanted }
+
+  lowest = last_quota - last_quota * max_change
+  highest = last_quota + last_quota * max_change
+  if wanted < lowest { lowest } else if wanted > highest { highest } else { wanted }
+}
+
 pub fn Rule.quota(self, published: Published, last_quota: Amount) -> Amount {
+  spec figures = figures_of(published.surveys)
+  claim if succeeds { identical(result, @quota_for(figures, last_quota)) }
+
+  // A rule that's meant to close the fishery does, whatever the last quota was.
+  claim if succeeds and @estimate(figures) is some(estimate) {
+    (if @method is :ramp(ramp) and estimate < ramp.closed_below { result == 0.0 })
+      and (if @method is :escapement(rule) and estimate <= rule.reserve { result == 0.0 })
+  }
+
   estimate = mean_tonnes(published.surveys.last_items(min(@average_of, published.surveys.size)))
+  spec from = figures.size - min(@average_of, figures.size)
+  prove identical(figures_of(published.surveys[from..]), figures[from..])
+  prove identical(estimate else 0.0, @estimate(figures) else 0.0)
   advice = @method.advise(estimate) else return last_quota
   max_change = @max_change else return advice.tonnes
 
@@ -71,4 +139,16 @@ pub fn Rule.quota(self, published: Published, last_quota: Amount) -> Amount {
 
   step = last_quota * max_change
   checked(advice.tonnes.clamp(last_quota - step, last_quota + step))
+}
+
+proof fn sum_of_figures(surveys: [Survey]) {
+  claim identical(surveys.sum(survey => F64(survey.tonnes)), figures_of(surveys).sum())
+
+  if surveys.size > 0 {
+    sum_of_figures(surveys[..surveys.size - 1])
+    prove identical(
+      figures_of(surveys[..surveys.size - 1]),
+      figures_of(surveys)[..surveys.size - 1],
+    )
+  }
 }

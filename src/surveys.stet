@@ -13,6 +13,8 @@ pub data Programme {
 // An estimate of the breeding stock at the start of a year.
 pub data Survey { year: Size, tonnes: Amount }
 
+pub spec fn figures_of(surveys: [Survey]) -> [F64] { surveys.map(survey => F64(survey.tonnes)) }
+
 // What managers know in a year, oldest first. Only an Office can make one.
 pub type Published {
   pub readonly year: Size,
