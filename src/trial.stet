@@ -1,10 +1,13 @@
 // One rule's run through the years of one trial.
 import ./amounts { Amount, checked }
 import ./breeding { Curve }
+import ./known_stock {
+  follows_rule, known_figures, quota_after, readings_of, records_latest_survey,
+}
 import ./luck { YearLuck }
 import ./quota_rules { Rule }
 import ./stock { Stock, breeding_weight }
-import ./surveys { Office, Programme, Survey }
+import ./surveys { Office, Programme, Survey, figures_of }
 import ./true_stock { fish_after, has_bred, is_fished, is_weighed }
 
 // All that a trial needs apart from its rule and its luck.
@@ -46,6 +49,16 @@ pub fn run(fishery: Fishery, rule: Rule, luck: [YearLuck]) -> List<Year> {
     every at, year in result { has_bred(year, fishery.curve, luck[at]) }
   }
 
+  // The quota that's fished is the rule's answer to the published surveys and last year's quota.
+  claim if succeeds {
+    every at in 0..result.size { follows_rule(fishery, rule, result[..at + 1], luck) }
+  }
+
+  spec programme = fishery.programme
+  claim if succeeds {
+    every at in 0..result.size { records_latest_survey(programme, result[..at + 1], luck) }
+  }
+
   // The rule is asked once a year, and is shown only surveys whose delay has passed by that year.
   claim if succeeds { Rule.quota.calls.size == luck.size }
   claim before Rule.quota(_, published, _) {
@@ -62,6 +75,11 @@ pub fn run(fishery: Fishery, rule: Rule, luck: [YearLuck]) -> List<Year> {
     invariant identical(breeding, breeding_weight(stock.ages, stock.fish))
     invariant every at, year in years { is_weighed(year, start, years[..at]) }
     invariant every at, year in years { is_fished(year, start, years[..at]) }
+    invariant identical(office.programme, programme) and office.year == years.size
+    invariant identical(office.readings, readings_of(programme, years, luck))
+    invariant identical(quota, quota_after(fishery, years))
+    invariant every at in 0..years.size { follows_rule(fishery, rule, years[..at + 1], luck) }
+    invariant every at in 0..years.size { records_latest_survey(programme, years[..at + 1], luck) }
 
     breeding_at_start = breeding
     office.start_year(breeding_at_start, year_luck.survey)
@@ -81,6 +99,11 @@ pub fn run(fishery: Fishery, rule: Rule, luck: [YearLuck]) -> List<Year> {
       recruits,
       breeding_at_end: breeding,
     })
+
+    prove identical(office.readings, readings_of(programme, years, luck))
+    prove identical(figures_of(published.surveys), known_figures(programme, years, luck))
+    prove follows_rule(fishery, rule, years, luck)
+    prove records_latest_survey(programme, years, luck)
   }
 
   years
