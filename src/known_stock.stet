@@ -3,7 +3,7 @@
 import ./luck { YearLuck }
 import ./quota_rules { Rule }
 import ./surveys { Programme, survey_years }
-import ./trial { Fishery, Year }
+import ./trial { Fishery, Year, run }
 
 // What a survey would show in each of these years, whether or not one is made.
 pub spec fn readings_of(programme: Programme, years: [Year], luck: [YearLuck]) -> [F64] {
@@ -48,4 +48,61 @@ pub spec fn records_latest_survey(programme: Programme, years: [Year], luck: [Ye
   recorded is some(survey)
     and survey.year == made
     and identical(survey.tonnes, readings_of(programme, years, luck)[made - 1])
+}
+
+// Two trials had the same result from every survey that was published by this year.
+spec fn look_alike(
+  programme: Programme,
+  year: Int,
+  one: [Year],
+  luck: [YearLuck],
+  other: [Year],
+  other_luck: [YearLuck],
+) -> Bool {
+  year <= one.size == luck.size
+    and year <= other.size == other_luck.size
+    and every at in 0..year - programme.delay_years {
+      if at % programme.every_years == 0 {
+        identical(
+          one[at].breeding_at_start * programme.bias * luck[at].survey,
+          other[at].breeding_at_start * programme.bias * other_luck[at].survey,
+        )
+      }
+    }
+}
+
+// The true stock can't sway a quota. Two trials may have any fish, any breeding and any luck, and
+// as long as their published surveys have agreed, so do their quotas.
+pub proof fn only_published_surveys_sway_a_quota(
+  rule: Rule,
+  fishery: Fishery,
+  luck: [YearLuck],
+  other_fishery: Fishery,
+  other_luck: [YearLuck],
+  year: Int,
+) {
+  require identical(fishery.programme, other_fishery.programme)
+  require identical(fishery.opening_quota, other_fishery.opening_quota)
+  require year >= 1
+
+  claim if run(fishery, rule, luck) returns one
+      and run(other_fishery, rule, other_luck) returns other
+      and look_alike(fishery.programme, year, one, luck, other, other_luck) {
+    identical(one[year - 1].quota, other[year - 1].quota)
+  }
+
+  if run(fishery, rule, luck) returns one
+      and run(other_fishery, rule, other_luck) returns other
+      and look_alike(fishery.programme, year, one, luck, other, other_luck) {
+    if year > 1 {
+      only_published_surveys_sway_a_quota(rule, fishery, luck, other_fishery, other_luck, year - 1)
+    }
+
+    prove follows_rule(fishery, rule, one[..year], luck)
+    prove follows_rule(other_fishery, rule, other[..year], other_luck)
+    prove identical(
+      known_figures(fishery.programme, one[..year], luck),
+      known_figures(fishery.programme, other[..year], other_luck),
+    )
+  }
 }

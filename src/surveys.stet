@@ -25,7 +25,9 @@ pub type Published {
 
 // The years that have a survey, from the first year to the one given.
 pub spec fn survey_years(programme: Programme, through: Int) -> [Int] {
-  claim every year in result { 1 <= year <= through }
+  claim every year in result {
+    1 <= year <= through and (year - 1) % programme.every_years == 0
+  }
 
   if through < 1 { return [] }
   earlier = survey_years(programme, through - 1)
