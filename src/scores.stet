@@ -42,6 +42,7 @@ pub fn Score.of(name: Str, outcomes: [Outcome]) -> Score {
   }
 
   claim if succeeds { result.collapses <= result.trials == outcomes.size }
+  claim if succeeds { result.name == name }
 
   catches = outcomes.map(outcome => F64(outcome.landed))
   some([poor_catch]) = sorted.quantiles(catches, [0.1]) else panic("there are catches, and no NaN")

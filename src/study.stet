@@ -2,7 +2,7 @@
 import parallel
 import ./luck
 import ./quota_rules { Rule }
-import ./ranking { Ranking }
+import ./ranking { Ranking, beats, is_above, is_best_first }
 import ./scenario { Scenario }
 import ./scores { Outcome, Score }
 import ./trial { Year }
@@ -32,6 +32,8 @@ spec fn has_collapsed(scenario: Scenario, rule: Rule, number: Int) -> Bool {
 }
 
 fn score(scenario: Scenario, rule: Rule) -> Score {
+  claim if succeeds { result.name == rule.name }
+
   // Each trial counts at most once as a collapse.
   claim if succeeds { result.collapses <= result.trials == scenario.trials }
 
@@ -49,6 +51,18 @@ fn score(scenario: Scenario, rule: Rule) -> Score {
 }
 
 pub fn compare(scenario: Scenario) -> Ranking {
+  // Each rule's own score is there exactly once, and nothing else is.
+  spec own = scenario.rules.map(rule => score(scenario, rule))
+  claim if succeeds { is_permutation(result.ranked + result.excluded, own) }
+  claim if succeeds { is_best_first(result.ranked) }
+
+  // Rules that tie in every way are in the scenario's order, and so are the excluded ones.
+  spec safe = own.filter(score => not is_above(score, scenario.limit))
+  claim if succeeds { keeps_ties(result.ranked, safe, (a, b) => beats(a, b)) }
+  claim if succeeds {
+    identical(result.excluded, own.filter(score => is_above(score, scenario.limit)))
+  }
+
   claim if succeeds {
     result.ranked.size + result.excluded.size == scenario.rules.size
   }
