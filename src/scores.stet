@@ -25,6 +25,10 @@ pub fn Outcome.of(years: [Year], danger_tonnes: Amount) -> Outcome {
     result.has_collapsed == any year in years { year.breeding_at_end < danger_tonnes }
   }
 
+  claim if succeeds {
+    identical(result.landed, years.map(year => F64(year.landed)).sum() / F64(years.size))
+  }
+
   changes = List.filled_by(years.size - 1, at => (years[at + 1].landed - years[at].landed).abs())
   Outcome {
     landed: mean(years.map(year => F64(year.landed))),
@@ -43,6 +47,12 @@ pub fn Score.of(name: Str, outcomes: [Outcome]) -> Score {
 
   claim if succeeds { result.collapses <= result.trials == outcomes.size }
   claim if succeeds { result.name == name }
+  claim if succeeds {
+    identical(
+      result.average_catch,
+      outcomes.map(outcome => F64(outcome.landed)).sum() / F64(outcomes.size),
+    )
+  }
 
   catches = outcomes.map(outcome => F64(outcome.landed))
   some([poor_catch]) = sorted.quantiles(catches, [0.1]) else panic("there are catches, and no NaN")

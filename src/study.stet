@@ -6,20 +6,46 @@ import ./ranking { Ranking, beats, is_above, is_best_first }
 import ./scenario { Scenario }
 import ./scores { Outcome, Score }
 import ./trial { Year }
+import ./true_stock { fell_low, fish_after, is_weighed }
+import ./stock { breeding_weight }
 
 // Trials are numbered from 1. A trial's luck comes from its number and the seed, whatever the rule.
 pub fn history(scenario: Scenario, rule: Rule, number: Int) -> List<Year> {
+  // The trial runs for all of the scenario's years, on luck that's drawn without the rule.
+  claim if succeeds { result.size == scenario.years }
+  claim if succeeds {
+    identical(
+      result,
+      trial.run(
+        scenario.fishery,
+        rule,
+        luck.draw(scenario.odds, scenario.seed, number, scenario.years),
+      ),
+    )
+  }
+
+  spec start = scenario.fishery.start
+  claim if succeeds {
+    every at, year in result {
+      year.breeding_at_end == breeding_weight(start.ages, fish_after(start, result[..at + 1]))
+    }
+  }
+
   years = luck.draw(scenario.odds, scenario.seed, number, scenario.years)
   trial.run(scenario.fishery, rule, years)
 }
 
-spec fn fell_low(years: [Year], danger_tonnes: F64) -> Bool {
-  any year in years { year.breeding_at_end < danger_tonnes }
-}
-
 fn outcome(scenario: Scenario, rule: Rule, number: Int) -> Outcome {
   claim if succeeds {
-    result.has_collapsed == fell_low(history(scenario, rule, number), scenario.danger_tonnes)
+    result.has_collapsed
+      == fell_low(scenario.fishery.start, history(scenario, rule, number), scenario.danger_tonnes)
+  }
+
+  claim if succeeds {
+    identical(
+      result.landed,
+      history(scenario, rule, number).map(year => F64(year.landed)).sum() / F64(scenario.years),
+    )
   }
 
   Outcome.of(history(scenario, rule, number), scenario.danger_tonnes)
@@ -29,6 +55,14 @@ spec fn has_collapsed(scenario: Scenario, rule: Rule, number: Int) -> Bool {
   1 <= number <= scenario.trials
     and outcome(scenario, rule, number) returns ended
     and ended.has_collapsed
+}
+
+spec fn landed_in(scenario: Scenario, rule: Rule, number: Int) -> F64 {
+  if 1 <= number <= scenario.trials and outcome(scenario, rule, number) returns ended {
+    ended.landed
+  } else {
+    0.0
+  }
 }
 
 fn score(scenario: Scenario, rule: Rule) -> Score {
@@ -43,10 +77,23 @@ fn score(scenario: Scenario, rule: Rule) -> Score {
       == range_list(0, scenario.trials).count(at => has_collapsed(scenario, rule, at + 1))
   }
 
+  // The average catch is over every trial.
+  claim if succeeds {
+    identical(
+      result.average_catch,
+      range_list(0, scenario.trials).map(at => landed_in(scenario, rule, at + 1)).sum()
+        / F64(scenario.trials),
+    )
+  }
+
   outcomes = parallel.filled_by(scenario.trials, at => outcome(scenario, rule, at + 1))
 
   // Matching the outcomes to the trials one by one keeps the proof of the count quick.
   prove every at, ended in outcomes { ended.has_collapsed == has_collapsed(scenario, rule, at + 1) }
+  prove identical(
+    outcomes.map(ended => F64(ended.landed)),
+    range_list(0, scenario.trials).map(at => landed_in(scenario, rule, at + 1)),
+  )
   Score.of(rule.name, outcomes)
 }
 

@@ -20,6 +20,13 @@ pub spec fn fish_after(start: Stock, years: [Year]) -> [F64] {
   at_end_of(last, start.ages, fish_after(start, years[..years.size - 1]))
 }
 
+// The mature fish weighed less than the danger level at the end of one of these years.
+pub spec fn fell_low(start: Stock, years: [Year], danger_tonnes: F64) -> Bool {
+  any at in 0..years.size {
+    stock.breeding_weight(start.ages, fish_after(start, years[..at + 1])) < danger_tonnes
+  }
+}
+
 // The year's breeding stocks are the weights of the mature fish that it began and ended with.
 pub spec fn is_weighed(year: Year, start: Stock, earlier: [Year]) -> Bool {
   opaque
