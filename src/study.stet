@@ -65,6 +65,17 @@ spec fn landed_in(scenario: Scenario, rule: Rule, number: Int) -> F64 {
   }
 }
 
+fn all_outcomes(scenario: Scenario, rule: Rule) -> List<Outcome> {
+  claim if succeeds { result.size == scenario.trials }
+  claim if succeeds {
+    every at, ended in result {
+      outcome(scenario, rule, at + 1) returns own and identical(ended, own)
+    }
+  }
+
+  parallel.filled_by(scenario.trials, at => outcome(scenario, rule, at + 1))
+}
+
 fn score(scenario: Scenario, rule: Rule) -> Score {
   claim if succeeds { result.name == rule.name }
 
@@ -86,7 +97,7 @@ fn score(scenario: Scenario, rule: Rule) -> Score {
     )
   }
 
-  outcomes = parallel.filled_by(scenario.trials, at => outcome(scenario, rule, at + 1))
+  outcomes = all_outcomes(scenario, rule)
 
   // Matching the outcomes to the trials one by one keeps the proof of the count quick.
   prove every at, ended in outcomes { ended.has_collapsed == has_collapsed(scenario, rule, at + 1) }
@@ -129,4 +140,30 @@ pub fn compare(scenario: Scenario) -> Ranking {
   }
 
   ranking.rank(scenario.rules.map(rule => score(scenario, rule)), scenario.limit)
+}
+
+// The comparison is fair: a rule's score is the same whichever other rules are listed.
+pub proof fn other_rules_make_no_difference(one: Scenario, other: Scenario, rule: Rule) {
+  require identical(other, Scenario { ..one, rules: other.rules })
+
+  claim if score(one, rule) returns first and score(other, rule) returns second {
+    identical(first, second)
+  }
+
+  if all_outcomes(one, rule) returns first and all_outcomes(other, rule) returns second {
+    prove every at in 0..first.size { identical(first[at], second[at]) } by {
+      same_outcome(one, other, rule, at + 1)
+    }
+
+    prove identical(first, second)
+  }
+}
+
+proof fn same_outcome(one: Scenario, other: Scenario, rule: Rule, number: Int) {
+  require identical(other, Scenario { ..one, rules: other.rules })
+
+  claim if outcome(one, rule, number) returns first
+      and outcome(other, rule, number) returns second {
+    identical(first, second)
+  }
 }
