@@ -9,6 +9,17 @@ import ./study
 import ./surveys { Count }
 import ./trace_csv
 
+// The only results that are ever reported are the study's own, for the scenario that's described.
+claim before report.comparison(described, results) {
+  last study.compare(studied) returned found
+    and identical(studied, described)
+    and identical(found, results)
+}
+
+// The seed is the only source of chance.
+claim never uses Clock
+claim never uses Random
+
 // Compares catch-setting rules on a simulated fish stock that managers see only through noisy, late
 // surveys.
 data Options {
