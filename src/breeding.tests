@@ -38,6 +38,37 @@ test "an unfished stock is the same a year later" {
   }
 }
 
+type Percent = Int where 1 <= it <= 99
+data Stage { survival: Percent, maturity: Percent, weight_kg: Percent }
+type Stages = List<Stage> where 1 <= it.size <= 8
+
+test "so is one of any ages" (stages: Stages, shape: Shape) {
+  ages = stages.map(stage => Age {
+    survival: F64(stage.survival) / 100.0,
+    weight_kg: F64(stage.weight_kg),
+    maturity: F64(stage.maturity) / 100.0,
+    catchability: 0.0,
+  })
+
+  curve = Curve { shape, max_recruits: 1e6, bend_tonnes: 4.0 }
+  unfished = curve.unfished_stock(ages) else panic("the youngest alone can sustain this stock")
+  var next_year = copy unfished
+  next_year.grow_older(curve.recruits(unfished.breeding_tonnes()))
+  for at, fish in unfished.fish {
+    expect fish > 0.0 and fish.is_near(next_year.fish[at], fish * 1e-12)
+  }
+}
+
+// At its most, each curve keeps up a breeding stock of 16 t. A Ricker curve starts e times as
+// steep.
+test "the unfished level vanishes just where a small stock stops replacing itself" {
+  (shape, tipping_point) =
+    each((Shape.beverton_holt, 16.0), (:hockey_stick, 16.0), (:ricker, 43.49))
+  curve = Curve { shape, max_recruits: 8000.0, bend_tonnes: tipping_point - 0.01 }
+  expect curve.unfished_stock(two_ages) is not none
+  expect Curve { ..curve, bend_tonnes: tipping_point + 0.01 }.unfished_stock(two_ages) is none
+}
+
 test "a stock that can't replace itself has no unfished level" {
   curve = Curve { shape: each(Shape.all), max_recruits: 8000.0, bend_tonnes: 50.0 }
   expect curve.unfished_stock(two_ages) is none

@@ -55,6 +55,23 @@ test "the noise has the average, the spread and the persistence that were asked 
   expect correlation(breeding, surveys).is_near(0.0, 0.02)
 }
 
+test "so has the breeding noise" {
+  odds = Odds { ..rough, good_years: calm.good_years }
+  breeding = draw(odds, 7, 1, 50_000).map(year => F64(year.breeding))
+  logs = breeding.map(factor => factor.ln())
+  expect covariance(breeding, breeding).sqrt().is_near(0.6, 0.02)
+  expect correlation(logs[1..], logs[..logs.size - 1]).is_near(0.5, 0.02)
+}
+
+test "good years come on top of the breeding noise" (seed: Int) {
+  both = draw(rough, seed, 1, 30)
+  noise = draw(Odds { ..rough, good_years: calm.good_years }, seed, 1, 30)
+  good_years = draw(Odds { ..rough, breeding: calm.breeding }, seed, 1, 30)
+  for at, year in both {
+    expect year.breeding == noise[at].breeding * good_years[at].breeding
+  }
+}
+
 test "the first year is as noisy as any other" {
   firsts = List.filled_by(10_000, trial => F64(draw(rough, 7, trial, 1)[0].survey))
   expect covariance(firsts, firsts).sqrt().is_near(0.3, 0.01)
