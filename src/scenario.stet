@@ -1,5 +1,6 @@
 // Reads the user's scenario file, and checks that it describes a study that can be run.
 import json { Json }
+import unicode
 import ./amounts { Amount, Positive, Share, checked }
 import ./breeding { Curve }
 import ./luck { GoodYears, Noise, Odds }
@@ -65,7 +66,7 @@ fn check_names(rules: [Rule]) {
 
   var names = Set<Text>()
   for at, rule in rules {
-    name = rule.name.trim()
+    name = unicode.trim(rule.name)
     if name.is_empty() { fail invalid("rules[{at}].name", "can't be blank") }
     if names.has(name) {
       fail invalid("rules[{at}].name", "is the name of an earlier rule")

@@ -28,6 +28,22 @@ test "each setting of the example goes where it belongs" {
   }
 }
 
+test "so do the settings that the example leaves at their defaults" {
+  source = calm_with(`"years": 3`, `"years": 3, "seed": -9`)
+    .replace(`"delay_years": 1`, `"delay_years": 1, "every_years": 5`)
+  scenario = parse(source)
+  expect (scenario.years, scenario.trials, scenario.seed) == (3, 4, -9)
+  expect scenario.fishery.programme == Programme { delay_years: 1, every_years: 5, bias: 1.0 }
+}
+
+test "settings that are left out have the defaults in README.md" {
+  scenario = parse(calm_with(`"years": 3,`, "").replace(`"trials": 4,`, ""))
+  expect (scenario.years, scenario.trials, scenario.seed) == (50, 1000, 1)
+  expect scenario.fishery.programme == Programme { delay_years: 1, every_years: 1, bias: 1.0 }
+  expect scenario.odds.good_years.chance == 0.0
+  expect scenario.odds.breeding.persistence == 0.0
+}
+
 test "the stock starts unfished, at a share of that, or with given numbers" {
   (start, fish) = each(
     ("", [80.0, 80.0]),
@@ -40,6 +56,23 @@ test "the stock starts unfished, at a share of that, or with given numbers" {
 test "the danger level is in tonnes, or a share of the unfished breeding stock" {
   expect parse(calm).danger_tonnes == 45.0
   expect parse(calm_with(`"tonnes": 45`, `"share_of_unfished": 0.25`)).danger_tonnes == 20.0
+}
+
+test "a depleted start doesn't lower the danger level" {
+  source = calm_with(`"tonnes": 45`, `"share_of_unfished": 0.25`)
+    .replace(`"years": 3`, `"start": { "share_of_unfished": 0.5 }`)
+  expect parse(source).danger_tonnes == 20.0
+}
+
+test "the collapse limit is read exactly, and refused if it can't be" {
+  expect parse(calm_with(`"limit": 0.25`, `"limit": 0.290000001`)).limit.units == 290_000_001
+  expect mistake(`"limit": 0.25`, `"limit": 0.2999999999`).starts_with("collapse.limit: ")
+}
+
+test "a name is blank or repeated whatever kind of space pads it" {
+  space = each(" ", "\u{A0}", "\u{3000}")
+  expect mistake("modest", space) == "rules[1].name: can't be blank"
+  expect mistake("modest", "greedy{space}") == "rules[1].name: is the name of an earlier rule"
 }
 
 test "a stock that dies out anyway can be studied, but not in shares of its unfished level" {
