@@ -1,6 +1,7 @@
 // These tests run the real main on a simulated machine.
+import csv
 import server/scenarios { CommandResult, run_command, start_command }
-import ./samples { calm, calm_with }
+import ./samples { calm, calm_with, cod }
 
 fn with_tool(scene: fn()) {
   scenarios.run(main, autostart: false, files: [("calm.json", calm)], scene)
@@ -77,6 +78,89 @@ test "--trace prints one trial's years for each rule" with scenarios {
     expect run_command("calm.json --years 2 --trace 4") == CommandResult { stdout: calm_trace }
     expect run_command("calm.json --trace 5")
       == CommandResult { exit_code: 2, stderr: "quota: --trace must be a trial from 1 to 4\n" }
+  })
+}
+
+test "--trace dates a survey by the year that it was made" with scenarios {
+  with_tool(() => {
+    source = calm_with(`"delay_years": 1`, `"delay_years": 2, "every_years": 3`)
+    rows = traced_rows("- --years 6 --trace 1", source).filter(row => row[0] == "modest")
+    expect rows.map(row => row[3]) == ["", "", "1", "1", "1", "4"]
+    expect (rows[4][4], rows[5][4]) == (rows[0][2], rows[3][2])
+  })
+}
+
+fn traced_rows(arguments: Str, source: Str) -> List<List<Text>> {
+  copy csv.rows(run_command(arguments, input: source).stdout, ',')[1..]
+}
+
+// The example, short, and with a danger level that most rules fall below in only some trials.
+fn risky_cod() -> Text {
+  (cod.utf8() else panic("the example is text"))
+    .replace(`"years": 50`, `"years": 12`)
+    .replace(`"trials": 1000`, `"trials": 11`)
+    .replace(`{ "share_of_unfished": 0.15 }, "limit": 0.05`, `{ "tonnes": 50000 }, "limit": 0.5`)
+}
+
+fn column(rows: [List<Text>], at: Int) -> List<F64> {
+  rows.map(row => row[at].to_float() else panic("this column has numbers"))
+}
+
+fn whole(tonnes: F64) -> Text {
+  (tonnes.round().to_int() else panic("it's small")).with_commas()
+}
+
+// A rule's line of the report, without its rank.
+data Line { average_catch: F64, collapses: Int, words: Text }
+
+// Works out a rule's line from its rows in each of risky_cod's 11 trials of 12 years.
+fn line_from(name: Str, traces: [List<List<Text>>]) -> Line {
+  var averages = List<F64>(), change = 0.0, quota = 0.0, collapses = 0
+  for all_rows in traces {
+    rows = all_rows.filter(row => row[0] == name)
+    catches = column(rows, 6)
+    averages.push(catches.sum() / 12.0)
+    for at in 1..12 { change += (catches[at] - catches[at - 1]).abs() / 11.0 }
+    quota += column(rows, 5).sum() / 12.0
+    if column(rows, 8).any(tonnes => tonnes < 50_000.0) { collapses += 1 }
+  }
+
+  landed = averages.sum()
+  poor = averages.sorted_by(average => average)[1]
+  shares = [change / landed, landed / quota].map(share => "{(share * 100.0).to_fixed(1)}%")
+  Line {
+    average_catch: landed / 11.0,
+    collapses,
+    words: "{name} {whole(landed / 11.0)} {whole(poor)} {shares.join(" ")} {collapses}",
+  }
+}
+
+test "the whole table can be worked out from the traces of its trials" with scenarios {
+  seed = each(1, 2, -3)
+  with_tool(() => {
+    source = risky_cod()
+    traces = List.filled_by(11, at => traced_rows("- --seed {seed} --trace {at + 1}", source))
+    lines = scenario.parse(source).rules.map(rule => line_from(rule.name, traces))
+    safe = lines.filter(line => line.collapses <= 5).sorted_by(line => -line.average_catch)
+    expect 1 < safe.size < lines.size and safe.any(line => line.collapses > 0)
+
+    var expected = List<Text>()
+    for at, line in safe { expected.push("{at + 1} {line.words}") }
+    expected.extend(["", "Excluded, for collapsing too often:"])
+    for line in lines {
+      if line.collapses > 5 { expected.push("- {line.words}") }
+    }
+
+    printed = run_command("- --seed {seed}", input: source).stdout
+    expect printed.lines()[6..].map(line => line.words().list().join(" ")) == expected
+  })
+}
+
+test "a seed gives the same report from the scenario as from --seed" with scenarios {
+  with_tool(() => {
+    printed = run_command("-", input: risky_cod().replace(`"seed": 1`, `"seed": 8`)).stdout
+    expect printed.starts_with("11 trials of 12 years, seed 8\n")
+    expect run_command("- --seed 8", input: risky_cod()).stdout == printed
   })
 }
 
