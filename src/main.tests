@@ -48,6 +48,38 @@ test "the report says when no rule is safe, and when the stock starts too low" w
   })
 }
 
+test "a study that excludes every rule has still succeeded" with scenarios {
+  with_tool(() => {
+    expect run_command("-", input: calm_with(`"tonnes": 45`, `"tonnes": 90`)).exit_code == 0
+  })
+}
+
+test "a stock that starts exactly at the danger level isn't said to be below it" with scenarios {
+  with_tool(() => {
+    report = run_command("-", input: calm_with(`"tonnes": 45`, `"tonnes": 80`)).stdout
+    expect report.contains("ends below 80.0 t") and not report.contains("starts below")
+  })
+}
+
+test "the report gives the stock at the start, and says if it dies out anyway" with scenarios {
+  with_tool(() => {
+    depleted = calm_with(`"years": 3`, `"start": { "fish": [3, 4] }`)
+    expect run_command("-", input: depleted).stdout.lines()[1]
+      == "Breeding stock: 4.00 t at the start, 80.0 t if unfished"
+
+    dying = depleted.replace(`"bend_tonnes": 40`, `"bend_tonnes": 400`)
+    expect run_command("-", input: dying).stdout.lines()[1]
+      == "Breeding stock: 4.00 t at the start, none in the end even if unfished"
+  })
+}
+
+test "a fishery that never opens shows no share of its quota" with scenarios {
+  with_tool(() => {
+    report = run_command("-", input: calm_with(`"tonnes": 10 `, `"tonnes": 0 `)).stdout
+    expect report.lines()[7].words().list().join(" ") == "2 modest 0 0 0.0% - 0"
+  })
+}
+
 test "with no rule above the limit, there's no list of excluded ones" with scenarios {
   with_tool(() => {
     report = run_command("-", input: calm_with(`"limit": 0.25`, `"limit": 1`)).stdout
@@ -87,6 +119,15 @@ test "--trace dates a survey by the year that it was made" with scenarios {
     rows = traced_rows("- --years 6 --trace 1", source).filter(row => row[0] == "modest")
     expect rows.map(row => row[3]) == ["", "", "1", "1", "1", "4"]
     expect (rows[4][4], rows[5][4]) == (rows[0][2], rows[3][2])
+  })
+}
+
+test "a rule's name can't forge a row or a column of the trace" with scenarios {
+  name = each(`a,b`, `a\"b`, `a\nhalf,1`, `a\u0000b`, `=1+1`)
+  with_tool(() => {
+    rows = traced_rows("- --trace 1", calm_with("modest", name))
+    expect rows.size == 9 and rows.all(row => row.size == 9)
+    expect rows.count(row => row[0] == "half") == 3
   })
 }
 

@@ -40,5 +40,11 @@ expect_text err 'is needed'
 expect_exit 2 "$PROGRAM" missing
 expect_text err 'no such file or folder'
 
+# Output that can't be written exits with 3. Not every system has a device that's always full.
+if [ -w /dev/full ]; then
+  expect_exit 3 sh -c '"$0" cod.json > /dev/full' "$PROGRAM"
+  expect_text err 'the output is incomplete'
+fi
+
 expect_exit 0 "$PROGRAM" --help
 expect_text out usage
