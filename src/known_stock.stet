@@ -98,8 +98,6 @@ pub proof fn only_published_surveys_sway_a_quota(
       only_published_surveys_sway_a_quota(rule, fishery, luck, other_fishery, other_luck, year - 1)
     }
 
-    prove follows_rule(fishery, rule, one[..year], luck)
-    prove follows_rule(other_fishery, rule, other[..year], other_luck)
     prove identical(
       known_figures(fishery.programme, one[..year], luck),
       known_figures(fishery.programme, other[..year], other_luck),

@@ -128,8 +128,6 @@ pub fn Rule.quota(self, published: Published, last_quota: Amount) -> Amount {
   }
 
   estimate = mean_tonnes(published.surveys.last_items(min(@average_of, published.surveys.size)))
-  spec from = figures.size - min(@average_of, figures.size)
-  prove identical(figures_of(published.surveys[from..]), figures[from..])
   prove identical(estimate else 0.0, @estimate(figures) else 0.0)
   advice = @method.advise(estimate) else return last_quota
   max_change = @max_change else return advice.tonnes
@@ -144,11 +142,5 @@ pub fn Rule.quota(self, published: Published, last_quota: Amount) -> Amount {
 proof fn sum_of_figures(surveys: [Survey]) {
   claim identical(surveys.sum(survey => F64(survey.tonnes)), figures_of(surveys).sum())
 
-  if surveys.size > 0 {
-    sum_of_figures(surveys[..surveys.size - 1])
-    prove identical(
-      figures_of(surveys[..surveys.size - 1]),
-      figures_of(surveys)[..surveys.size - 1],
-    )
-  }
+  if surveys.size > 0 { sum_of_figures(surveys[..surveys.size - 1]) }
 }

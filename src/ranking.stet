@@ -77,6 +77,8 @@ pub fn rank(scores: [Score], limit: Limit) -> Ranking {
   prove is_permutation(unsorted + excluded, scores)
   prove identical(unsorted, scores.filter(score => not is_above(score, limit)))
   ranked.sort_by(score => (-score.average_catch, score.collapses, score.swing))
+
+  // The sort only reorders the safe rules, and it's stable.
   prove is_permutation(ranked + excluded, unsorted + excluded)
   prove keeps_ties(ranked, unsorted, (a, b) => beats(a, b))
   Ranking { ranked, excluded }

@@ -176,7 +176,6 @@ pub fn Stock.grow_older(edit self, recruits: Amount) {
   for at in 0..oldest {
     invariant identical(arriving, reaching(@ages, old @fish, recruits, at))
     invariant every i in 0..at { identical(@fish[i], reaching(@ages, old @fish, recruits, i)) }
-    invariant every i in at..@fish.size { identical(@fish[i], (old @fish)[i]) }
 
     arriving = replace(edit @fish[at], arriving) * @ages[at].survival
   }

@@ -101,10 +101,6 @@ fn score(scenario: Scenario, rule: Rule) -> Score {
 
   // Matching the outcomes to the trials one by one keeps the proof of the count quick.
   prove every at, ended in outcomes { ended.has_collapsed == has_collapsed(scenario, rule, at + 1) }
-  prove identical(
-    outcomes.map(ended => F64(ended.landed)),
-    range_list(0, scenario.trials).map(at => landed_in(scenario, rule, at + 1)),
-  )
   Score.of(rule.name, outcomes)
 }
 
@@ -151,19 +147,6 @@ pub proof fn other_rules_make_no_difference(one: Scenario, other: Scenario, rule
   }
 
   if all_outcomes(one, rule) returns first and all_outcomes(other, rule) returns second {
-    prove every at in 0..first.size { identical(first[at], second[at]) } by {
-      same_outcome(one, other, rule, at + 1)
-    }
-
-    prove identical(first, second)
-  }
-}
-
-proof fn same_outcome(one: Scenario, other: Scenario, rule: Rule, number: Int) {
-  require identical(other, Scenario { ..one, rules: other.rules })
-
-  claim if outcome(one, rule, number) returns first
-      and outcome(other, rule, number) returns second {
-    identical(first, second)
+    prove every at in 0..first.size { identical(first[at], second[at]) }
   }
 }

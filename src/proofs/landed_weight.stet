@@ -105,20 +105,11 @@ proof fn effort_meets_quota(whole: F64, quota: F64, effort: F64) {
   cases quota == 0.0, quota < whole / 1000.0, whole < 1e-20
 }
 
-proof fn rounding_is_small(a: F64, b: F64, count: Int) {
-  require 0.0 <= b <= 1e31, 0 <= count <= 1000, is_about_at_most(a, b, count)
-
-  claim a <= b * 1.0000000001 + 1e-25
-}
-
 proof fn in_tonnes(sum: F64, aim: F64, landed: F64, count: Int) {
   require 0.0 <= sum <= 1e31, 0.0 <= aim <= 1e31, 0.0 <= landed <= 1e31, 0 <= count <= 1000
   require agree(sum, aim, count), is_in_kg(aim, landed)
 
   claim is_same_weight(landed, sum / 1000.0)
-
-  rounding_is_small(sum, aim, count)
-  rounding_is_small(aim, sum, count)
 }
 
 proof fn catch_weighs_what_is_landed(ages: [Age], fish: [F64], quota: F64) {
@@ -136,8 +127,6 @@ proof fn catch_weighs_what_is_landed(ages: [Age], fish: [F64], quota: F64) {
 
   sum = caught_kg(ages, caught, ages.size)
   whole = catchable_kg(ages, fish, ages.size)
-  prove identical(total_weight(ages, caught), sum / 1000.0)
-  prove identical(catchable_weight(ages, fish), whole / 1000.0)
   effort_meets_quota(whole, quota, effort)
   in_tonnes(sum, whole * effort, min(quota, whole / 1000.0), ages.size)
 }
