@@ -80,19 +80,51 @@ grow a year older, and the recruits join the youngest age. The breeding stock, w
 of the mature fish, is then compared with the danger level.
 
 ## What's proved, and what's tested
-Proved, for every run that finishes:
-- A rule is asked for a quota once a year, and is shown only surveys whose delay has passed. Its
-  only other inputs are the year, the delay and the last quota. That a survey's figure is of the
-  year that it's dated is only tested.
-- The catch at any age never exceeds the fish present, and exactly those fish leave the stock. The
-  tonnes landed never exceed the quota. That they match the caught fish's weight is only tested.
-- A rule's collapses are the number of its trials in which some year ended below the danger level,
-  so no trial counts twice.
-- A rule is ranked if it's within the collapse limit, and excluded if it's above. None is lost, and
-  the ranked ones are in order of average catch.
+Proved, for every study that finishes:
 
-Only tested: the growth and breeding of the stock, each method's quota, the catch and swing figures
-(all also against a plain model), the noise, that all rules meet the same luck, that a seed repeats,
-tie-breaking, reading the scenario and printing the results.
+**A rule never sees the true stock.**
+- A year's quota is what the rule's method gives for the published surveys and last year's quota,
+  or at first the opening quota. That's the quota which is fished.
+- The published surveys are all those whose delay has passed, and no others. Each one's figure is
+  the breeding stock at the start of its own year, times the bias and that year's error.
+- Take two trials with the same rule, opening quota and survey schedule and bias. While their
+  published surveys agree, so do their quotas, however different their true stocks are.
+- An estimate below `closed_below`, or at or below a `reserve`, gives a quota of 0, whatever
+  `max_change` is.
+
+**The catch never exceeds the fish present.**
+- Each year the stock is fished exactly once, and then grows a year older. The catch at any age is
+  no more than the fish of that age, and exactly those fish leave the stock.
+- The tonnes landed are the quota, or all that the fleet could catch if that's less. A quota of 0
+  takes no fish.
+- The tonnes landed are the weight of the fish caught, to within a billionth plus a microgram. This
+  proof stops at 1,000 ages, 10^20 fish of one age and 1,000 t for one fish. Past those limits
+  nothing bounds the rounding, but the rest of this list still holds.
+
+**A trial counts at most once as a collapse.**
+- A rule's collapses are the number of its trials in which the mature fish weighed less than the
+  danger level at the end of some year.
+
+**Rules above the collapse limit are excluded.**
+- The comparison has each rule's own score, under its name, exactly once. A rule is ranked if it's
+  within the limit, and excluded if it's above.
+- The ranked rules are in order of average catch, which is the mean of the tonnes landed over all
+  the years and trials. Ties go to fewer collapses, the smaller swing and then the earlier rule.
+- The report is only ever given that comparison, for the scenario that it describes.
+
+**The comparison is fair.**
+- In a trial, every rule meets the same breeding luck and survey errors. A rule's score is the same
+  whichever other rules are listed. The command uses no clock, and no chance but the seed's.
+
+The proofs go by the formulas as they're written in the claims, in floating point. They don't show
+that those suit a real stock, and nothing has been compared with another fisheries tool.
+
+Only tested:
+- Reading the scenario and the options, and that a sound scenario is run and not refused.
+- The breeding curves and the unfished stock, and so any start or danger level that's a share of it.
+- That the noise and the good years have the averages, spread and persistence that were asked for.
+- The figures for a poor trial, swing and quota caught.
+- Printing the report and the trace, and the exit codes. One test works out the report's whole table
+  from the traces of its trials, and another compares studies with a plain model.
 
 Checked as it runs: a scenario whose numbers overflow is refused, and gives no report.

@@ -5,9 +5,9 @@ import ./quota_rules { Rule }
 import ./ranking { Ranking, beats, is_above, is_best_first }
 import ./scenario { Scenario }
 import ./scores { Outcome, Score }
+import ./stock { breeding_weight }
 import ./trial { Year }
 import ./true_stock { fell_low, fish_after, is_weighed }
-import ./stock { breeding_weight }
 
 // Trials are numbered from 1. A trial's luck comes from its number and the seed, whatever the rule.
 pub fn history(scenario: Scenario, rule: Rule, number: Int) -> List<Year> {
