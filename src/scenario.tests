@@ -53,6 +53,11 @@ test "the stock starts unfished, at a share of that, or with given numbers" {
   expect parse(calm_with(`"years": 3,`, start)).fishery.start.fish == fish
 }
 
+test "a start that's written as a percentage is refused" {
+  expect mistake(`"years": 3`, `"start": { "share_of_unfished": 50 }`)
+    == "start.share_of_unfished: must be from 0 to 1"
+}
+
 test "the danger level is in tonnes, or a share of the unfished breeding stock" {
   expect parse(calm).danger_tonnes == 45.0
   expect parse(calm_with(`"tonnes": 45`, `"share_of_unfished": 0.25`)).danger_tonnes == 20.0
