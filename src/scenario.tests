@@ -58,6 +58,37 @@ test "a start that's written as a percentage is refused" {
     == "start.share_of_unfished: must be from 0 to 1"
 }
 
+type Hundredths = Int where -200 <= it <= 10_000
+
+test "every kind of share is accepted from 0 to 1, and refused otherwise" (drawn: Hundredths) {
+  (setting, path) = each(
+    (`"survival": 0.55`, "ages[0].survival"),
+    (`"maturity": 0.1`, "ages[1].maturity"),
+    (`"catchability": 0.05`, "ages[0].catchability"),
+    (`"persistence": 0.3`, "breeding.noise.persistence"),
+    (`"chance": 0.1`, "breeding.good_years.chance"),
+    (`"share_of_unfished": 0.5`, "start.share_of_unfished"),
+    (`"persistence": 0.4`, "survey.noise.persistence"),
+    (`"share_of_unfished": 0.15`, "collapse.below.share_of_unfished"),
+    (`"limit": 0.05`, "collapse.limit"),
+    (`"max_change": 0.15`, "rules[5].max_change"),
+  )
+
+  // A stock whose young all die has no unfished level, so it's given a start and a danger level.
+  var source: Text = cod.utf8() else panic("the example is text")
+  if setting.starts_with(`"survival"`) {
+    source = source
+      .replace(`"share_of_unfished": 0.5`, `"fish": [1, 1, 1, 1, 1, 1, 1]`)
+      .replace(`"share_of_unfished": 0.15`, `"tonnes": 1`)
+  }
+
+  for hundredths in [drawn, -1, 0, 100, 101] {
+    changed = source.replace(setting, "{setting.cut(':').0}: {F64(hundredths) / 100.0}")
+    expect mistake_in(changed)
+      == if 0 <= hundredths <= 100 { "none" } else { "{path}: must be from 0 to 1" }
+  }
+}
+
 test "the danger level is in tonnes, or a share of the unfished breeding stock" {
   expect parse(calm).danger_tonnes == 45.0
   expect parse(calm_with(`"tonnes": 45`, `"share_of_unfished": 0.25`)).danger_tonnes == 20.0
