@@ -44,7 +44,7 @@ data Breeding {
   good_years: GoodYears = GoodYears { chance: 0.0, boost: 1.0 },
 }
 
-type Start = share_of_unfished(Amount) | fish(List<Amount>)
+type Start = share_of_unfished(Share) | fish(List<Amount>)
 
 data Surveying { noise: Noise, bias: Positive = 1.0, delay_years: Delay, every_years: Count = 1 }
 
