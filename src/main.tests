@@ -61,6 +61,17 @@ test "a stock that starts exactly at the danger level isn't said to be below it"
   })
 }
 
+test "nor is one whose start and danger level are the same share" with scenarios {
+  with_tool(() => {
+    source = (cod.utf8() else panic("the example is text"))
+      .replace(`"share_of_unfished": 0.5`, `"share_of_unfished": 0.35`)
+      .replace(`"share_of_unfished": 0.15`, `"share_of_unfished": 0.35`)
+    report = run_command("- --years 1 --trials 1", input: source).stdout
+    expect report.contains("59,338 t at the start") and report.contains("ends below 59,338 t")
+    expect not report.contains("starts below")
+  })
+}
+
 test "the report gives the stock at the start, and says if it dies out anyway" with scenarios {
   with_tool(() => {
     depleted = calm_with(`"years": 3`, `"start": { "fish": [3, 4] }`)
