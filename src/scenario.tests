@@ -1,4 +1,5 @@
 import ./amounts { TooLarge }
+import ./breeding { Shape }
 import ./quota_rules { Ramp }
 import ./samples { calm, calm_with, cod }
 
@@ -98,6 +99,29 @@ test "a depleted start doesn't lower the danger level" {
   source = calm_with(`"tonnes": 45`, `"share_of_unfished": 0.25`)
     .replace(`"years": 3`, `"start": { "share_of_unfished": 0.5 }`)
   expect parse(source).danger_tonnes == 20.0
+}
+
+type Percent = Int where 0 <= it <= 100
+
+test "a start and a danger level compare as their shares do" (
+  shape: Shape,
+  extra_recruits: u32,
+  start: Percent,
+  other: Percent,
+) {
+  danger = each(start, other)
+  source = (cod.utf8() else panic("the example is text"))
+    .replace("beverton_holt", shape.name)
+    .replace("20000000", "{20_000_000 + Int(extra_recruits)}")
+    .replace(`unfished": 0.5`, "unfished\": {start}e-2")
+    .replace(`unfished": 0.15`, "unfished\": {danger}e-2")
+  scenario = parse(source)
+  start_tonnes = scenario.fishery.start.breeding_tonnes()
+  expect (start_tonnes < scenario.danger_tonnes) == (start < danger)
+  expect (start_tonnes == scenario.danger_tonnes) == (start == danger)
+
+  unfished = scenario.unfished_tonnes else panic("this stock can sustain itself")
+  expect scenario.danger_tonnes.is_near(unfished * F64(danger) / 100.0, unfished * 1e-12)
 }
 
 test "the collapse limit is read exactly, and refused if it can't be" {
