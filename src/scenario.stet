@@ -1,7 +1,7 @@
 // Reads the user's scenario file, and checks that it describes a study that can be run.
 import json { Json }
 import unicode
-import ./amounts { Amount, Positive, Share, checked }
+import ./amounts { Amount, Positive, Share }
 import ./breeding { Curve }
 import ./luck { GoodYears, Noise, Odds }
 import ./quota_rules { Rule }
@@ -57,8 +57,14 @@ pub data Invalid { path: Text, reason: Text }
 
 fn invalid(path: Str, reason: Str) -> Invalid { Invalid { path, reason } }
 
-fn no_unfished_level(path: Str) -> Invalid {
-  invalid(path, "there's no unfished level, since this stock dies out even without fishing")
+// The start and the danger level both come from here, so that equal shares round to equal weights.
+fn part_of_unfished(unfished: Stock?, share: Share, path: Str) -> Stock {
+  full = unfished else fail invalid(
+    path,
+    "there's no unfished level, since this stock dies out even without fishing",
+  )
+
+  Stock.new(full.ages, full.fish.map(fish => fish * share))
 }
 
 fn check_names(rules: [Rule]) {
@@ -85,18 +91,15 @@ fn Start.stock(self, ages: Ages, unfished: Stock?) -> Stock {
 
       Stock.new(ages, fish)
     }
-    :share_of_unfished(share) => {
-      full = unfished else fail no_unfished_level("start")
-      Stock.new(ages, full.fish.map(fish => checked(fish * share)))
-    }
+    :share_of_unfished(share) => part_of_unfished(unfished, share, "start")
   }
 }
 
-fn Danger.in_tonnes(self, unfished_tonnes: Amount?) -> Amount {
+fn Danger.in_tonnes(self, unfished: Stock?) -> Amount {
   match self {
     :tonnes(tonnes) => tonnes
     :share_of_unfished(share) =>
-      share * (unfished_tonnes else fail no_unfished_level("collapse.below"))
+      part_of_unfished(unfished, share, "collapse.below").breeding_tonnes()
   }
 }
 
@@ -112,7 +115,6 @@ pub fn parse(source: [u8]) -> Scenario {
   }
 
   unfished = file.breeding.curve.unfished_stock(file.ages)
-  unfished_tonnes = unfished.map(stock => stock.breeding_tonnes())
   survey = file.survey
   Scenario {
     years: file.years,
@@ -133,8 +135,8 @@ pub fn parse(source: [u8]) -> Scenario {
       good_years: file.breeding.good_years,
       survey: survey.noise,
     },
-    unfished_tonnes,
-    danger_tonnes: file.collapse.below.in_tonnes(unfished_tonnes),
+    unfished_tonnes: unfished.map(stock => stock.breeding_tonnes()),
+    danger_tonnes: file.collapse.below.in_tonnes(unfished),
     limit: file.collapse.limit,
     rules: file.rules,
   }
