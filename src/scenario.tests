@@ -135,6 +135,19 @@ test "a name is blank or repeated whatever kind of space pads it" {
   expect mistake("modest", "greedy{space}") == "rules[1].name: is the name of an earlier rule"
 }
 
+test "a name is blank or repeated if it would be printed that way" {
+  expect mistake("modest", "\u{200B}") == "rules[1].name: can't be blank"
+
+  (first, second) = each(
+    ("Take 12%", "Take\u{A0}12%"),
+    ("M\u{E5}l", "Ma\u{30A}l"),
+    ("greedy", "greedy\u{200E}"),
+    (`a\tb`, `a\u0001b`),
+  )
+  expect mistake_in(calm_with("greedy", first).replace("modest", second))
+    == "rules[1].name: is the name of an earlier rule"
+}
+
 test "a stock that dies out anyway can be studied, but not in shares of its unfished level" {
   dying = calm_with(`"bend_tonnes": 40`, `"bend_tonnes": 400`)
   with_start = dying.replace(`"years": 3`, `"start": { "fish": [3, 4] }`)
