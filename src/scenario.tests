@@ -1,6 +1,6 @@
 import ./amounts { TooLarge }
 import ./breeding { Shape }
-import ./quota_rules { Ramp }
+import ./quota_rules { Fixed, Ramp }
 import ./samples { calm, calm_with, cod }
 
 fn mistake_in(source: Str) -> Text {
@@ -146,6 +146,47 @@ test "a name is blank or repeated if it would be printed that way" {
   )
   expect mistake_in(calm_with("greedy", first).replace("modest", second))
     == "rules[1].name: is the name of an earlier rule"
+}
+
+fn are_accepted(names: [Text]) -> Bool {
+  rules = names.map(name => Rule { name, method: :fixed(Fixed { tonnes: 1.0 }) })
+  check_names(rules) catch _ { return false }
+  true
+}
+
+// Two spellings that a reader can't tell apart, and the ink that they leave on the page.
+table Glyph | one: Str   | other: Str         | ink: Str {
+  small     | "a"        | "a\u{AD}"          | "a"
+  capital   | "A"        | "\u{200E}A"        | "A"
+  accented  | "\u{E5}"   | "a\u{30A}"         | "\u{E5}"
+  split     | "\u{E9}"   | "e\u{200B}\u{301}" | "\u{E9}"
+  sign      | "%"        | "%\u{FE0F}"        | "%"
+  space     | " "        | "\u{A0}"           | ""
+  thin      | "\u{2009}" | "\u{202F}"         | ""
+  control   | "\t"       | "\u{1}"            | ""
+  direction | "\u{202E}" | "\u{FFFD}"         | ""
+  hidden    | ""         | "\u{FEFF}"         | ""
+}
+
+fn ink_of(glyphs: [Glyph]) -> Text { glyphs.map(glyph => glyph.ink).join("") }
+
+test "names are accepted only if a reader can tell them apart" (
+  glyphs: List<Glyph>,
+  others: List<Glyph>,
+) {
+  name = glyphs.map(glyph => glyph.one).join("")
+  expect not are_accepted([name, glyphs.map(glyph => glyph.other).join("")])
+  expect are_accepted([name]) == (ink_of(glyphs) != "")
+
+  if "" != ink_of(glyphs) and ink_of(glyphs) != ink_of(others) and ink_of(others) != "" {
+    expect are_accepted([name, others.map(glyph => glyph.other).join("")])
+  }
+}
+
+test "any name is the same name as the report's spelling of it" (name: Text, odd: Char) {
+  typed = "a{odd}{name}b"
+  printed = unicode.format_table([[typed]], [])
+  expect not are_accepted([typed, printed.trim_suffix("\n")])
 }
 
 test "a stock that dies out anyway can be studied, but not in shares of its unfished level" {
