@@ -33,7 +33,9 @@
 - A stock that dies out even without fishing has no unfished level, so its start has to be given in
   fish and its danger level in tonnes.
 - Unknown settings, blank or repeated rule names, and a limit with over nine decimal places are
-  refused. Spaces of any kind around a name don't make it another name.
+  refused.
+- Names are compared as they read. The kind or number of spaces, control or invisible characters and
+  the way that an accent is typed don't make another name. Capitals and other alphabets do.
 - Years and trials are limited only by memory, at about 55 bytes a trial. Over 2^48 of either is
   refused.
 - `-` in place of the scenario's file reads standard input. Output that can't be written exits with 3.

@@ -67,12 +67,24 @@ fn part_of_unfished(unfished: Stock?, share: Share, path: Str) -> Stock {
   Stock.new(full.ages, full.fish.map(fish => fish * share))
 }
 
+// Returns the words that a reader sees when the report's table prints a name. The table puts U+FFFD
+// in place of each control character, so that only counts as a gap.
+fn as_read(name: Str) -> Text {
+  var visible = ""
+  for c in unicode.format_table([[name]], []).chars {
+    if unicode.is_default_ignorable(c) { continue }
+    visible.push_char(if c == '\u{FFFD}' { ' ' } else { c })
+  }
+
+  unicode.words(unicode.nfc(visible)).join(" ")
+}
+
 fn check_names(rules: [Rule]) {
   if rules.is_empty() { fail invalid("rules", "must have at least one rule") }
 
   var names = Set<Text>()
   for at, rule in rules {
-    name = unicode.trim(rule.name)
+    name = as_read(rule.name)
     if name.is_empty() { fail invalid("rules[{at}].name", "can't be blank") }
     if names.has(name) {
       fail invalid("rules[{at}].name", "is the name of an earlier rule")
