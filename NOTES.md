@@ -36,6 +36,9 @@
   refused.
 - Names are compared as they read. The kind or number of spaces, control or invisible characters and
   the way that an accent is typed don't make another name. Capitals and other alphabets do.
-- Years and trials are limited only by memory, at about 55 bytes a trial. Over 2^48 of either is
-  refused.
-- `-` in place of the scenario's file reads standard input. Output that can't be written exits with 3.
+- Years and trials are limited only by memory, at about 65 bytes a trial, and 100 bytes a year for
+  each core. Over 2^48 of either is refused, but less than that can still use up the memory.
+- `-` in place of the scenario's file reads standard input. A pipe whose reader has gone ends the
+  command quietly, with 141.
+- The trace puts a `'` before a name that a spreadsheet would take for a number, a date or a formula.
+  It keeps a name's control characters, which the report replaces.

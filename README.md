@@ -25,19 +25,20 @@ Excluded, for collapsing too often:
    -  Ramp to 15%, steadied             10,175           8,269  22.4%        100.0%         64
 ```
 
-- **Poor trial:** one trial in ten had a lower average catch than this.
+- **Poor trial:** the tenth percentile of the trials' average catches.
 - **Swing:** the average change in catch from one year to the next, over the average catch.
 - **Quota caught:** below 100%, the rule promised fish that the fleet couldn't catch.
 - **Collapses:** the number of trials in which the breeding stock ever fell below the danger level.
 
 The count of collapses is itself a sample, so run more trials when a rule is near the limit. The
 winner above is excluded by the first of these commands. The second prints trial 3 as CSV, with the
-true stock beside the survey that each rule went by.
+true stock beside the latest published survey.
 
     tmp/quota examples/cod.json --trials 1000000
     tmp/quota examples/cod.json --years 30 --seed 2 --trace 3
 
-It exits with 1 for a mistake in the scenario, and with 2 for a wrong option or an unreadable file.
+It exits with 1 for a mistake in the scenario, with 2 for a wrong option or an unreadable file, and
+with 3 if the results can't be written.
 
 ## The scenario
 Start from [examples/cod.json](examples/cod.json), whose stock is made up. Fish are counted singly

@@ -9,7 +9,7 @@ import ./study
 import ./surveys { Count }
 import ./trace_csv
 
-// The only results that are ever reported are the study's own, for the scenario that's described.
+// The report is only ever given the study's own results, for the scenario that it describes.
 claim before report.comparison(described, results) {
   last study.compare(studied) returned found
     and identical(studied, described)

@@ -9,7 +9,7 @@ pub data Outcome { landed: Amount, quota: Amount, change: Amount, has_collapsed:
 pub data Score {
   name: Text,
   average_catch: Amount,
-  poor_catch: Amount,     // one trial in ten has a lower average catch than this
+  poor_catch: Amount,     // the tenth percentile of the trials' average catches
   swing: Amount,          // the average change from one year's catch to the next, over the average
   quota_caught: Amount?,  // the share of all quota that was landed, if any quota was set
   collapses: Size,
