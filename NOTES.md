@@ -1,21 +1,23 @@
 # Notes
 
 ## Open questions about the spec
-- **Should a low stock let a quota rise faster than `max_change`?** A ramp below `full_above` sets it
-  aside both ways, so worse news can give a larger quota. From 5,000 t, the example's steadied ramp
-  sets 13,107 t for an estimate of 89,000 t, but 5,750 t for 91,000 t. It could be set aside for cuts
-  alone, which is more cautious but slows a recovery.
+- **Should a low stock let a quota rise faster than `max_change`?** A ramp below `full_above` sets
+  it aside both ways, so worse news can give a larger quota. From 5,000 t, the example's steadied
+  ramp sets 13,107 t for an estimate of 89,000 t, but 5,750 t for 91,000 t. It could be set aside
+  for cuts alone, which is more cautious but slows a recovery.
 - **Should `max_change` hold an escapement rule just above its reserve?** It does, so a quota can be
-  more than the whole surplus, and a fishery that reopens on a tiny quota can stay near it for years.
-  It could give way whenever the quota would reach into the reserve, and restart from a least step.
+  more than the whole surplus, and a fishery that reopens on a tiny quota can stay near it for
+  years. It could give way whenever the quota would reach into the reserve, and restart from a least
+  step.
 - **Is the collapse limit a count or a share of trials?** It's taken as a share, so that it means
   the same when the number of trials changes. A rule exactly at the limit is ranked.
 - **What does the ranking go by?** It's taken as average catch, highest first. Swings are shown, and
   only break ties.
 - **What is the quota before any survey is published?** The user gives an opening quota.
 - **Has a stock that starts dangerously low collapsed?** Only if it's still too low at the end of a
-  year, since no rule can change where it starts. So a stock that needs two years to recover excludes
-  every rule, even a closed fishery. Collapses could count only once it has been above the level.
+  year, since no rule can change where it starts. So a stock that needs two years to recover
+  excludes every rule, even a closed fishery. Collapses could count only once it has been above the
+  level.
 - **Should the danger level allow for rounding?** It doesn't. With no breeding noise and a danger
   level of the whole unfished stock, rounding alone can make a closed fishery collapse.
 - **Should a rate above 1 be refused?** It's run, since fish that don't breed yet can be caught too.
@@ -52,5 +54,5 @@
   each core. Over 2^48 of either is refused, but less than that can still use up the memory.
 - `-` in place of the scenario's file reads standard input. A pipe whose reader has gone ends the
   command quietly, with 141.
-- The trace puts a `'` before a name that a spreadsheet would take for a number, a date or a formula.
-  It keeps a name's control characters, which the report replaces.
+- The trace may put a `'` before a name that a spreadsheet would take for a number, a date or a
+  formula. It keeps a name's control characters, which the report replaces.
