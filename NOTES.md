@@ -9,17 +9,6 @@
   more than the whole surplus, and a fishery that reopens on a tiny quota can stay near it for
   years. It could give way whenever the quota would reach into the reserve, and restart from a least
   step.
-- **Is the collapse limit a count or a share of trials?** It's taken as a share, so that it means
-  the same when the number of trials changes. A rule exactly at the limit is ranked.
-- **What does the ranking go by?** It's taken as average catch, highest first. Swings are shown, and
-  only break ties.
-- **What is the quota before any survey is published?** The user gives an opening quota.
-- **Has a stock that starts dangerously low collapsed?** Only if it's still too low at the end of a
-  year, since no rule can change where it starts. So a stock that needs two years to recover
-  excludes every rule, even a closed fishery. Collapses could count only once it has been above the
-  level.
-- **Should the danger level allow for rounding?** It doesn't. With no breeding noise and a danger
-  level of the whole unfished stock, rounding alone can make a closed fishery collapse.
 - **Should a rate above 1 be refused?** It's run, since fish that don't breed yet can be caught too.
   So a `rate` of 12 that was meant as 12% gets no warning, and nor does a `cv` of 40.
 
@@ -34,10 +23,16 @@
 6. The same scenario and seed always give the same report.
 
 ## Other rules
-- A tie in average catch goes to fewer collapses, then the smaller swing, then the earlier rule.
-  Catches are compared before they're rounded for the report.
+- The collapse limit is a share of the trials. A rule exactly at the limit is ranked.
+- The ranking goes by average catch, highest first. A tie goes to fewer collapses, then the smaller
+  swing, then the earlier rule. Catches are compared before they're rounded for the report.
 - Excluded rules are listed in the scenario's order. A study in which all are excluded exits with 0.
+- The user gives the opening quota. It's never worked out from the stock.
+- A low start is a collapse only if some year ends below the danger level. So a stock that needs two
+  years to recover collapses under every rule, even a closed fishery.
 - A breeding stock exactly at the danger level hasn't collapsed.
+- The danger level makes no allowance for rounding. With no breeding noise and a danger level of the
+  whole unfished stock, rounding alone can make a closed fishery collapse.
 - A collapse doesn't end a trial, and the years after it count toward the catch.
 - Swing is 0 if there's one year or no catch. The step from the opening quota isn't part of it.
 - `max_change` starts from the opening quota, and applies to a fixed rule too. After a deep cut that
