@@ -69,6 +69,16 @@ test "max_change doesn't delay a rule's response to a low stock" {
   expect quota_after(steadied(each(ramp, escapement)), [90.0]) == 0.0
 }
 
+test "max_change holds back a ramp's rise on both sides of full_above" {
+  rule = Rule {
+    name: "",
+    method: :ramp(Ramp { rate: 0.15, closed_below: 35_000.0, full_above: 90_000.0 }),
+    max_change: 0.15,
+  }
+
+  expect quota_after(rule, [each(91_000.0, 89_000.0)], last_quota: 5000.0) == 5750.0
+}
+
 test "max_change doesn't keep a closed fishery closed" {
   expect quota_after(steadied(ramp), [400.0], last_quota: 0.0) == 100.0
 }
