@@ -127,6 +127,11 @@ pub fn Rule.quota(self, published: Published, last_quota: Amount) -> Amount {
       and (if @method is :escapement(rule) and estimate <= rule.reserve { result == 0.0 })
   }
 
+  // No estimate lets an open fishery's quota rise by more than it's allowed to.
+  claim if succeeds and last_quota > 0.0 and @max_change is some(share) {
+    result <= last_quota + last_quota * share
+  }
+
   estimate = mean_tonnes(published.surveys.last_items(min(@average_of, published.surveys.size)))
   prove identical(estimate else 0.0, @estimate(figures) else 0.0)
   advice = @method.advise(estimate) else return last_quota
@@ -137,6 +142,22 @@ pub fn Rule.quota(self, published: Published, last_quota: Amount) -> Amount {
 
   step = last_quota * max_change
   checked(advice.tonnes.clamp(last_quota - step, last_quota + step))
+}
+
+// For the same rule and the same last quota, a lower estimate never gives a larger quota.
+pub proof fn worse_news_never_raises_a_quota(
+  rule: Rule,
+  worse: Published,
+  better: Published,
+  last_quota: Amount,
+) {
+  claim if rule.estimate(figures_of(worse.surveys)) is some(low)
+      and rule.estimate(figures_of(better.surveys)) is some(high)
+      and low <= high
+      and rule.quota(worse, last_quota) returns after_worse
+      and rule.quota(better, last_quota) returns after_better {
+    after_worse <= after_better
+  }
 }
 
 proof fn sum_of_figures(surveys: [Survey]) {

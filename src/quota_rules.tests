@@ -83,7 +83,10 @@ test "max_change doesn't keep a closed fishery closed" {
   expect quota_after(steadied(ramp), [400.0], last_quota: 0.0) == 100.0
 }
 
-test "worse news never raises a quota that has no max_change" (estimate: u16, extra: u16) {
-  rule = each(fixed, quarter, ramp, escapement)
-  expect quota_after(rule, [F64(estimate)]) <= quota_after(rule, [F64(estimate) + F64(extra)])
+type Tonnes = Int where 0 <= it <= 500
+
+test "worse news never raises a quota" (estimate: u16, extra: u16, last: Tonnes) {
+  rule = Rule { ..each(fixed, quarter, ramp, escapement), max_change: each(none, 0.0, 0.25, 1.0) }
+  expect quota_after(rule, [F64(estimate)], F64(last))
+    <= quota_after(rule, [F64(estimate) + F64(extra)], F64(last))
 }
