@@ -1,10 +1,6 @@
 # Notes
 
 ## Open questions about the spec
-- **Should a low stock let a quota rise faster than `max_change`?** A ramp below `full_above` sets
-  it aside both ways, so worse news can give a larger quota. From 5,000 t, the example's steadied
-  ramp sets 13,107 t for an estimate of 89,000 t, but 5,750 t for 91,000 t. It could be set aside
-  for cuts alone, which is more cautious but slows a recovery.
 - **Should `max_change` hold an escapement rule just above its reserve?** It does, so a quota can be
   more than the whole surplus, and a fishery that reopens on a tiny quota can stay near it for
   years. It could give way whenever the quota would reach into the reserve, and restart from a least
@@ -21,6 +17,8 @@
 5. The comparison is fair: every rule meets the same breeding years and the same survey errors, and
    its results don't depend on which other rules I list.
 6. The same scenario and seed always give the same report.
+7. For the same rule and the same last quota, a lower estimate never gives a larger quota.
+8. After a quota above 0, a rule with `max_change` never raises it by more than that share.
 
 ## Other rules
 - The collapse limit is a share of the trials. A rule exactly at the limit is ranked.

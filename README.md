@@ -22,7 +22,7 @@ Rank  Rule                   Average catch (t)  Poor trial (t)  Swing  Quota cau
 Excluded, for collapsing too often:
    -  Fixed 12,000 t                     8,415           4,023   2.0%         70.1%        717
    -  Take 25%                          11,090           8,869  27.2%         99.5%        978
-   -  Ramp to 15%, steadied             10,175           8,269  22.4%        100.0%         64
+   -  Ramp to 15%, steadied              8,123           5,563  17.6%        100.0%         55
 ```
 
 - **Poor trial:** the tenth percentile of the trials' average catches.
@@ -72,8 +72,9 @@ A rule's estimate is the mean of the latest `average_of` published surveys, by d
 | `ramp` | The same, but the rate falls in a straight line from `rate` at an estimate of `full_above` to 0 at `closed_below` |
 | `escapement` | `rate` × the part of the estimate that's above `reserve` |
 
-`max_change` holds a quota within that share of the last one. It's set aside when the estimate is
-below a ramp's `full_above` or no more than a `reserve`, and when the last quota was 0.
+`max_change` holds a quota within that share of the last one, with these exceptions:
+- Below a ramp's `full_above`, a cut is made in full. A rise is still held.
+- After a quota of 0, there's no limit.
 
 Each year the stock is surveyed and breeds. Then the fleet catches the quota, or as much of it as
 it can, from each age in proportion to its catchability. Then natural deaths follow, the survivors

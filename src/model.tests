@@ -31,11 +31,11 @@ fn next_quota(rule: Rule, published: [F64], last: F64) -> F64 {
     :escapement(m) => (m.rate * max(estimate - m.reserve, 0.0), estimate <= m.reserve)
   }
 
-  if rule.max_change is some(change) and not is_low and last > 0.0 {
-    max(last * (1.0 - change), min(wanted, last * (1.0 + change)))
-  } else {
-    wanted
-  }
+  change = rule.max_change else return wanted
+  if last == 0.0 { return wanted }
+  if wanted >= last { return min(wanted, last * (1.0 + change)) }
+
+  if is_low { wanted } else { max(wanted, last * (1.0 - change)) }
 }
 
 pub fn add_trial(edit totals: Totals, scenario: Scenario, rule: Rule, luck: [YearLuck]) {

@@ -28,7 +28,7 @@ pub data Ramp { rate: Amount, closed_below: Amount, full_above: Amount }
 // The rate applies only to what's above the reserve.
 pub data Escapement { rate: Amount, reserve: Amount }
 
-// What a method asks for. An urgent quota isn't held back by `max_change`.
+// What a method asks for. An urgent cut isn't held back by `max_change`.
 data Advice { tonnes: Amount, is_urgent: Bool = false }
 
 fn Ramp.advise(self, estimate: Amount) -> Advice {
@@ -110,9 +110,9 @@ pub spec fn Rule.quota_for(self, figures: [F64], last_quota: F64) -> F64 {
   estimate = @estimate(figures) else 0.0
   wanted = @method.asks_for(estimate)
   max_change = @max_change else return wanted
-  if @method.is_alarmed_by(estimate) or last_quota == 0.0 { return wanted }
+  if last_quota == 0.0 { return wanted }
 
-  lowest = last_quota - last_quota * max_change
+  lowest = if @method.is_alarmed_by(estimate) { 0.0 } else { last_quota - last_quota * max_change }
   highest = last_quota + last_quota * max_change
   if wanted < lowest { lowest } else if wanted > highest { highest } else { wanted }
 }
@@ -138,10 +138,11 @@ pub fn Rule.quota(self, published: Published, last_quota: Amount) -> Amount {
   max_change = @max_change else return advice.tonnes
 
   // No share of a zero quota could ever reopen the fishery.
-  if advice.is_urgent or last_quota == 0.0 { return advice.tonnes }
+  if last_quota == 0.0 { return advice.tonnes }
 
   step = last_quota * max_change
-  checked(advice.tonnes.clamp(last_quota - step, last_quota + step))
+  lowest = if advice.is_urgent { 0.0 } else { last_quota - step }
+  checked(advice.tonnes.clamp(lowest, last_quota + step))
 }
 
 // For the same rule and the same last quota, a lower estimate never gives a larger quota.
