@@ -79,6 +79,20 @@ test "max_change holds back a ramp's rise on both sides of full_above" {
   expect quota_after(rule, [each(91_000.0, 89_000.0)], last_quota: 5000.0) == 5750.0
 }
 
+fn steadied_escapement(rate: F64, reserve: F64) -> Rule {
+  steadied(Rule { name: "", method: :escapement(Escapement { rate, reserve }) })
+}
+
+test "max_change holds an escapement rule's quota no higher than the surplus" {
+  expect quota_after(steadied_escapement(0.25, 400.0), [1200.0], last_quota: 400.0) == 300.0
+  expect quota_after(steadied_escapement(0.25, 1100.0), [1200.0], last_quota: 400.0) == 100.0
+  expect quota_after(steadied_escapement(0.25, 1200.0), [1200.0], last_quota: 400.0) == 0.0
+}
+
+test "the surplus doesn't make a cut deeper than the method asks for" {
+  expect quota_after(steadied_escapement(2.0, 1100.0), [1200.0], last_quota: 400.0) == 200.0
+}
+
 test "max_change doesn't keep a closed fishery closed" {
   expect quota_after(steadied(ramp), [400.0], last_quota: 0.0) == 100.0
 }
