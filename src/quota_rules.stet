@@ -127,9 +127,20 @@ pub fn Rule.quota(self, published: Published, last_quota: Amount) -> Amount {
       and (if @method is :escapement(rule) and estimate <= rule.reserve { result == 0.0 })
   }
 
+  // An escapement rule leaves its reserve alone, unless its own rate asks for more.
+  claim if succeeds and @estimate(figures) is some(estimate) and @method is :escapement(rule) {
+    if rule.rate <= 1.0 and estimate > rule.reserve { result <= estimate - rule.reserve }
+  }
+
   // No estimate lets an open fishery's quota rise by more than it's allowed to.
   claim if succeeds and last_quota > 0.0 and @max_change is some(share) {
     result <= last_quota + last_quota * share
+  }
+
+  // A limit only holds a change back. It never takes the quota past what the method asks for.
+  spec wanted = @method.asks_for(@estimate(figures) else 0.0)
+  claim if succeeds {
+    last_quota <= result <= wanted or wanted <= result <= last_quota
   }
 
   estimate = mean_tonnes(published.surveys.last_items(min(@average_of, published.surveys.size)))
