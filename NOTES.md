@@ -1,10 +1,6 @@
 # Notes
 
 ## Open questions about the spec
-- **Should `max_change` hold an escapement rule just above its reserve?** It does, so a quota can be
-  more than the whole surplus, and a fishery that reopens on a tiny quota can stay near it for
-  years. It could give way whenever the quota would reach into the reserve, and restart from a least
-  step.
 - **Should a rate above 1 be refused?** It's run, since fish that don't breed yet can be caught too.
   So a `rate` of 12 that was meant as 12% gets no warning, and nor does a `cv` of 40.
 
@@ -19,6 +15,8 @@
 6. The same scenario and seed always give the same report.
 7. For the same rule and the same last quota, a lower estimate never gives a larger quota.
 8. After a quota above 0, a rule with `max_change` never raises it by more than that share.
+9. Once a survey is published, an escapement rule whose `rate` is at most 1 never sets a quota above
+   its estimated surplus, and sets 0 if there's none.
 
 ## Other rules
 - The collapse limit is a share of the trials. A rule exactly at the limit is ranked.

@@ -70,10 +70,12 @@ A rule's estimate is the mean of the latest `average_of` published surveys, by d
 | `fixed` | `tonnes` |
 | `proportional` | `rate` × the estimate |
 | `ramp` | The same, but the rate falls in a straight line from `rate` at an estimate of `full_above` to 0 at `closed_below` |
-| `escapement` | `rate` × the part of the estimate that's above `reserve` |
+| `escapement` | `rate` × the surplus, which is the part of the estimate that's above `reserve` |
 
 `max_change` holds a quota within that share of the last one, with these exceptions:
 - Below a ramp's `full_above`, a cut is made in full. A rise is still held.
+- When it holds back an escapement rule's cut, it holds the quota no higher than the surplus. The
+  cut is never deeper than the method asks for.
 - After a quota of 0, there's no limit.
 
 Each year the stock is surveyed and breeds. Then the fleet catches the quota, or as much of it as

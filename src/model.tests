@@ -21,21 +21,26 @@ fn next_quota(rule: Rule, published: [F64], last: F64) -> F64 {
 
   recent = published[max(published.size - rule.average_of, 0)..]
   estimate = recent.sum() / F64(recent.size)
-  (wanted, is_low): (F64, Bool) = match rule.method {
-    :fixed(m) => (m.tonnes, false)
-    :proportional(m) => (m.rate * estimate, false)
+  wanted: F64 = match rule.method {
+    :fixed(m) => m.tonnes
+    :proportional(m) => m.rate * estimate
     :ramp(m) => {
       way_up = (estimate - m.closed_below) / (m.full_above - m.closed_below)
-      (m.rate * estimate * way_up.clamp(0.0, 1.0), estimate < m.full_above)
+      m.rate * estimate * way_up.clamp(0.0, 1.0)
     }
-    :escapement(m) => (m.rate * max(estimate - m.reserve, 0.0), estimate <= m.reserve)
+    :escapement(m) => m.rate * max(estimate - m.reserve, 0.0)
   }
 
   change = rule.max_change else return wanted
   if last == 0.0 { return wanted }
   if wanted >= last { return min(wanted, last * (1.0 + change)) }
 
-  if is_low { wanted } else { max(wanted, last * (1.0 - change)) }
+  held = last * (1.0 - change)
+  match rule.method {
+    :ramp(m) if estimate < m.full_above => wanted
+    :escapement(m) if held > estimate - m.reserve => max(wanted, estimate - m.reserve)
+    else => max(wanted, held)
+  }
 }
 
 pub fn add_trial(edit totals: Totals, scenario: Scenario, rule: Rule, luck: [YearLuck]) {

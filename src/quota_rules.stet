@@ -28,21 +28,25 @@ pub data Ramp { rate: Amount, closed_below: Amount, full_above: Amount }
 // The rate applies only to what's above the reserve.
 pub data Escapement { rate: Amount, reserve: Amount }
 
-// What a method asks for. An urgent cut isn't held back by `max_change`.
-data Advice { tonnes: Amount, is_urgent: Bool = false }
+data Advice {
+  tonnes: Amount,  // what the method asks for
+  // the highest that `max_change` may hold the quota, when it holds back a cut
+  hold_at_most: Amount = F64.max_value(),
+}
 
 fn Ramp.advise(self, estimate: Amount) -> Advice {
   if estimate >= @full_above { return Advice { tonnes: checked(@rate * estimate) } }
-  if estimate <= @closed_below { return Advice { tonnes: 0.0, is_urgent: true } }
+  if estimate <= @closed_below { return Advice { tonnes: 0.0, hold_at_most: 0.0 } }
 
   way_up = (estimate - @closed_below) / (@full_above - @closed_below)
-  Advice { tonnes: checked(@rate * way_up * estimate), is_urgent: true }
+  Advice { tonnes: checked(@rate * way_up * estimate), hold_at_most: 0.0 }
 }
 
 fn Escapement.advise(self, estimate: Amount) -> Advice {
-  if estimate <= @reserve { return Advice { tonnes: 0.0, is_urgent: true } }
+  if estimate <= @reserve { return Advice { tonnes: 0.0, hold_at_most: 0.0 } }
 
-  Advice { tonnes: checked(@rate * (estimate - @reserve)) }
+  surplus = estimate - @reserve
+  Advice { tonnes: checked(@rate * surplus), hold_at_most: surplus }
 }
 
 spec fn Method.asks_for(self, estimate: F64) -> F64 {
@@ -56,9 +60,12 @@ spec fn Method.asks_for(self, estimate: F64) -> F64 {
   }
 }
 
-spec fn Method.is_alarmed_by(self, estimate: F64) -> Bool {
-  self is :ramp(ramp) and estimate < ramp.full_above
-    or self is :escapement(escapement) and estimate <= escapement.reserve
+spec fn Method.holds_at_most(self, estimate: F64) -> F64 {
+  match self {
+    :ramp(m) if estimate < m.full_above => 0.0
+    :escapement(m) => if estimate > m.reserve { estimate - m.reserve } else { 0.0 }
+    else => F64.max_value()
+  }
 }
 
 // Returns none if the method needs an estimate and there isn't one yet.
@@ -69,7 +76,7 @@ fn Method.advise(self, estimate: Amount?) -> Advice? {
 
   claim if succeeds and result is some(advice) {
     identical(advice.tonnes, @asks_for(estimate else 0.0))
-      and advice.is_urgent == @is_alarmed_by(estimate else 0.0)
+      and identical(advice.hold_at_most, @holds_at_most(estimate else 0.0))
   }
 
   match self {
@@ -112,7 +119,7 @@ pub spec fn Rule.quota_for(self, figures: [F64], last_quota: F64) -> F64 {
   max_change = @max_change else return wanted
   if last_quota == 0.0 { return wanted }
 
-  lowest = if @method.is_alarmed_by(estimate) { 0.0 } else { last_quota - last_quota * max_change }
+  lowest = min(last_quota - last_quota * max_change, @method.holds_at_most(estimate))
   highest = last_quota + last_quota * max_change
   if wanted < lowest { lowest } else if wanted > highest { highest } else { wanted }
 }
@@ -152,7 +159,7 @@ pub fn Rule.quota(self, published: Published, last_quota: Amount) -> Amount {
   if last_quota == 0.0 { return advice.tonnes }
 
   step = last_quota * max_change
-  lowest = if advice.is_urgent { 0.0 } else { last_quota - step }
+  lowest = min(last_quota - step, advice.hold_at_most)
   checked(advice.tonnes.clamp(lowest, last_quota + step))
 }
 
