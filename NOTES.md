@@ -14,7 +14,8 @@
    its results don't depend on which other rules I list.
 6. The same scenario and seed always give the same report.
 7. For the same rule and the same last quota, a lower estimate never gives a larger quota.
-8. After a quota above 0, a rule with `max_change` never raises it by more than that share.
+8. After a quota above 0, a rule with `max_change` never raises it by more than the larger of its
+   two allowances: that share of the last quota, and `allow_rise_tonnes`.
 9. Once a survey is published, an escapement rule whose `rate` is at most 1 never sets a quota above
    its estimated surplus, and sets 0 if there's none.
 
@@ -31,8 +32,8 @@
   whole unfished stock, rounding alone can make a closed fishery collapse.
 - A collapse doesn't end a trial, and the years after it count toward the catch.
 - Swing is 0 if there's one year or no catch. The step from the opening quota isn't part of it.
-- `max_change` starts from the opening quota, and applies to a fixed rule too. After a deep cut that
-  stops short of 0, it slows the quota's recovery.
+- `max_change` starts from the opening quota, and applies to a fixed rule too. So does
+  `allow_rise_tonnes`, which lets a quota rise even if `max_change` is 0.
 - More years or more trials extend the same luck. A change to the survey settings leaves the
   breeding luck as it was, and the reverse.
 - A stock that dies out even without fishing has no unfished level, so its start has to be given in
