@@ -22,7 +22,7 @@ Rank  Rule                   Average catch (t)  Poor trial (t)  Swing  Quota cau
 Excluded, for collapsing too often:
    -  Fixed 12,000 t                     8,415           4,023   2.0%         70.1%        717
    -  Take 25%                          11,090           8,869  27.2%         99.5%        978
-   -  Ramp to 15%, steadied              8,123           5,563  17.6%        100.0%         55
+   -  Ramp to 15%, steadied             10,049           8,160  21.4%        100.0%         65
 ```
 
 - **Poor trial:** the tenth percentile of the trials' average catches.
@@ -61,7 +61,7 @@ and weighed in kg, and stocks and quotas are in tonnes. Shares are from 0 to 1.
 | `opening_quota` | The quota now in force. Rules that need a survey keep it until one is published | |
 | `collapse.below` | The danger level: `{"share_of_unfished": 0.2}` or `{"tonnes": 20000}` | |
 | `collapse.limit` | The greatest share of trials that may collapse | |
-| `rules` | Each has a `name` and a `method`, and may have `average_of` and `max_change` | |
+| `rules` | Each has a `name` and a `method`, and may have `average_of`, `max_change` and `allow_rise_tonnes` | |
 
 A rule's estimate is the mean of the latest `average_of` published surveys, by default just one.
 
@@ -77,6 +77,13 @@ A rule's estimate is the mean of the latest `average_of` published surveys, by d
 - When it holds back an escapement rule's cut, it holds the quota no higher than the surplus. The
   cut is never deeper than the method asks for.
 - After a quota of 0, there's no limit.
+
+A share of a tiny quota is tiny too. With a `max_change` of 0.15, a fishery that reopens on 20 t
+needs 40 years to pass 5,000 t, however well the stock does. To let it recover, give the rule an
+`allow_rise_tonnes`. Its quota may then rise each year by the larger of that and `max_change` times
+the last quota, so with 2000 it can pass 5,000 t in three years. This works with every method, has
+no effect on cuts, and never lifts a quota above what the method asks for. It's 0 by default, and a
+value above 0 without `max_change` is a mistake.
 
 Each year the stock is surveyed and breeds. Then the fleet catches the quota, or as much of it as
 it can, from each age in proportion to its catchability. Then natural deaths follow, the survivors

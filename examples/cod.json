@@ -37,7 +37,8 @@
       "name": "Ramp to 15%, steadied",
       "method": { "type": "ramp", "rate": 0.15, "closed_below": 35000, "full_above": 90000 },
       "average_of": 2,
-      "max_change": 0.15
+      "max_change": 0.15,
+      "allow_rise_tonnes": 2000
     },
     { "name": "Keep 70,000 t", "method": { "type": "escapement", "rate": 0.2, "reserve": 70000 } }
   ]

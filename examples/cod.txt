@@ -12,4 +12,4 @@ Rank  Rule                   Average catch (t)  Poor trial (t)  Swing  Quota cau
 Excluded, for collapsing too often:
    -  Fixed 12,000 t                     8,415           4,023   2.0%         70.1%        717
    -  Take 25%                          11,090           8,869  27.2%         99.5%        978
-   -  Ramp to 15%, steadied              8,123           5,563  17.6%        100.0%         55
+   -  Ramp to 15%, steadied             10,049           8,160  21.4%        100.0%         65

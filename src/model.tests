@@ -16,7 +16,7 @@ fn recruits(scenario: Scenario, tonnes: F64) -> F64 {
   }
 }
 
-fn next_quota(rule: Rule, published: [F64], last: F64) -> F64 {
+pub fn next_quota(rule: Rule, published: [F64], last: F64) -> F64 {
   if published.is_empty() and rule.method is not :fixed(_) { return last }
 
   recent = published[max(published.size - rule.average_of, 0)..]
@@ -33,7 +33,9 @@ fn next_quota(rule: Rule, published: [F64], last: F64) -> F64 {
 
   change = rule.max_change else return wanted
   if last == 0.0 { return wanted }
-  if wanted >= last { return min(wanted, last * (1.0 + change)) }
+  if wanted >= last {
+    return min(wanted, max(last * (1.0 + change), last + rule.allow_rise_tonnes))
+  }
 
   held = last * (1.0 - change)
   match rule.method {

@@ -10,7 +10,9 @@ pub data Rule is Json {
   average_of: Count = 1,  // how many of the latest surveys go into the estimate
   // the most that the quota may move in a year, as a share of the last one
   max_change: Share? = none,
-}
+  // a yearly rise that's allowed even where `max_change` would allow less
+  allow_rise_tonnes: Amount = 0.0,
+} where allow_rise_tonnes == 0.0 or max_change is not none, "allow_rise_tonnes needs a max_change"
 
 // A rate is tonnes of quota for each tonne of estimated breeding stock. It can be above 1, since
 // fish that don't breed yet can be caught too.
@@ -120,7 +122,7 @@ pub spec fn Rule.quota_for(self, figures: [F64], last_quota: F64) -> F64 {
   if last_quota == 0.0 { return wanted }
 
   lowest = min(last_quota - last_quota * max_change, @method.holds_at_most(estimate))
-  highest = last_quota + last_quota * max_change
+  highest = last_quota + max(last_quota * max_change, @allow_rise_tonnes)
   if wanted < lowest { lowest } else if wanted > highest { highest } else { wanted }
 }
 
@@ -141,7 +143,7 @@ pub fn Rule.quota(self, published: Published, last_quota: Amount) -> Amount {
 
   // No estimate lets an open fishery's quota rise by more than it's allowed to.
   claim if succeeds and last_quota > 0.0 and @max_change is some(share) {
-    result <= last_quota + last_quota * share
+    result <= last_quota + max(last_quota * share, @allow_rise_tonnes)
   }
 
   // A limit only holds a change back. It never takes the quota past what the method asks for.
@@ -160,7 +162,8 @@ pub fn Rule.quota(self, published: Published, last_quota: Amount) -> Amount {
 
   step = last_quota * max_change
   lowest = min(last_quota - step, advice.hold_at_most)
-  checked(advice.tonnes.clamp(lowest, last_quota + step))
+  highest = last_quota + max(step, @allow_rise_tonnes)
+  checked(advice.tonnes.clamp(lowest, highest))
 }
 
 // For the same rule and the same last quota, a lower estimate never gives a larger quota.

@@ -1,3 +1,4 @@
+import ./model
 import ./surveys { Office, Programme }
 
 const fixed = Rule { name: "", method: :fixed(Fixed { tonnes: 30.0 }) }
@@ -16,7 +17,9 @@ fn quota_after(rule: Rule, estimates: [F64], last_quota: Amount = 80.0) -> Amoun
   rule.quota(office.published(), last_quota)
 }
 
-fn steadied(rule: Rule) -> Rule { Rule { ..rule, max_change: 0.25 } }
+fn steadied(rule: Rule, allow_rise_tonnes: Amount = 0.0) -> Rule {
+  Rule { ..rule, max_change: 0.25, allow_rise_tonnes }
+}
 
 test "a fixed quota needs no survey, and ignores any" {
   expect quota_after(fixed, []) == 30.0
@@ -94,13 +97,41 @@ test "the surplus doesn't make a cut deeper than the method asks for" {
 }
 
 test "max_change doesn't keep a closed fishery closed" {
-  expect quota_after(steadied(ramp), [400.0], last_quota: 0.0) == 100.0
+  expect quota_after(steadied(ramp, each(0.0, 16.0)), [400.0], last_quota: 0.0) == 100.0
+}
+
+test "a quota may rise by the larger of its two allowances, whatever the method" {
+  rule = steadied(each(fixed, quarter, ramp, escapement), allow_rise_tonnes: 3.0)
+  estimate = each(200.0, 4000.0)
+  expect quota_after(rule, [estimate], last_quota: 4.0) == 7.0
+  expect quota_after(rule, [estimate], last_quota: 16.0) == 20.0
+}
+
+test "with a max_change of 0, only allow_rise_tonnes lets a quota rise" {
+  rise = each(0.0, 0.5)
+  rule = Rule { ..ramp, max_change: 0.0, allow_rise_tonnes: rise }
+  expect quota_after(rule, [each(115.0, 300.0)], last_quota: 1.0) == 1.0 + rise
+}
+
+test "allow_rise_tonnes neither lifts a quota above the method's, nor changes a cut" {
+  rule = steadied(fixed, allow_rise_tonnes: 200.0)
+  expect quota_after(rule, [], last_quota: 4.0) == 30.0
+  expect quota_after(rule, [], last_quota: 80.0) == 60.0
 }
 
 type Tonnes = Int where 0 <= it <= 500
 
-test "worse news never raises a quota" (estimate: u16, extra: u16, last: Tonnes) {
-  rule = Rule { ..each(fixed, quarter, ramp, escapement), max_change: each(none, 0.0, 0.25, 1.0) }
+test "worse news never raises a quota" (estimate: u16, extra: u16, last: Tonnes, rise: Tonnes) {
+  max_change: Share? = each(none, 0.0, 0.25, 1.0)
+  allow_rise_tonnes = if max_change is none { 0.0 } else { each(0.0, F64(rise)) }
+  rule = Rule { ..each(fixed, quarter, ramp, escapement), max_change, allow_rise_tonnes }
   expect quota_after(rule, [F64(estimate)], F64(last))
     <= quota_after(rule, [F64(estimate) + F64(extra)], F64(last))
+}
+
+test "a steadied quota matches the plain model" (estimate: Tonnes, last: Tonnes, rise: Tonnes) {
+  double = steadied_escapement(2.0, 100.0)
+  rule = steadied(each(fixed, quarter, ramp, escapement, double), F64(rise))
+  expected = model.next_quota(rule, [F64(estimate)], F64(last))
+  expect quota_after(rule, [F64(estimate)], F64(last)).is_near(expected, 1e-9)
 }

@@ -26,6 +26,7 @@ test "each setting of the example goes where it belongs" {
     method: :ramp(Ramp { rate: 0.15, closed_below: 35000.0, full_above: 90000.0 }),
     average_of: 2,
     max_change: 0.15,
+    allow_rise_tonnes: 2000.0,
   }
 }
 
@@ -43,6 +44,7 @@ test "settings that are left out have the defaults in README.md" {
   expect scenario.fishery.programme == Programme { delay_years: 1, every_years: 1, bias: 1.0 }
   expect scenario.odds.good_years.chance == 0.0
   expect scenario.odds.breeding.persistence == 0.0
+  expect scenario.rules[0].allow_rise_tonnes == 0.0
 }
 
 test "the stock starts unfished, at a share of that, or with given numbers" {
@@ -214,6 +216,16 @@ test mistake {
   `"modest"`, `" "`                        => "rules[1].name: can't be blank"
   `"modest"`, `"greedy"`                   => "rules[1].name: is the name of an earlier rule"
   `"years": 3`, `"start": { "fish": [3] }` => "start.fish: must have one number for each age"
+}
+
+test "allow_rise_tonnes is 0 or more, and above 0 it needs a max_change" {
+  (settings, expected) = each(
+    (`"allow_rise_tonnes": 0`, "none"),
+    (`"allow_rise_tonnes": 50, "max_change": 0`, "none"),
+    (`"allow_rise_tonnes": 50`, "rules[1]: allow_rise_tonnes needs a max_change"),
+    (`"allow_rise_tonnes": -1, "max_change": 1`, "rules[1].allow_rise_tonnes: must be 0 or more"),
+  )
+  expect mistake(`"modest"`, `"modest", ` + settings) == expected
 }
 
 test "there has to be a rule" {
