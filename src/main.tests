@@ -232,6 +232,20 @@ test "a mistake in the scenario exits with 1" with scenarios {
   })
 }
 
+test "a rate or a cv that's typed as a percentage is refused" with scenarios {
+  with_tool(() => {
+    expect run_command("-", input: calm_with(`"rate": 0.5`, `"rate": 12`)) == CommandResult {
+      exit_code: 1,
+      stderr: "quota: rules[2].method.rate: can't be more than 2. Write 12% as 0.12\n",
+    }
+
+    expect run_command("-", input: calm_with(`"cv": 0`, `"cv": 40`)) == CommandResult {
+      exit_code: 1,
+      stderr: "quota: breeding.noise.cv: can't be more than 3. Write 40% as 0.4\n",
+    }
+  })
+}
+
 test "a missing file or a wrong option exits with 2" with scenarios {
   with_tool(() => {
     expect run_command("x")
