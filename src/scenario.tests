@@ -92,6 +92,29 @@ test "every kind of share is accepted from 0 to 1, and refused otherwise" (drawn
   }
 }
 
+test "every rate is accepted from 0 to 2, and every cv from 0 to 3" (drawn: Hundredths) {
+  (setting, path) = each(
+    (`"proportional", "rate": 0.12`, "rules[2].method.rate"),
+    (`"ramp", "rate": 0.15`, "rules[4].method.rate"),
+    (`"escapement", "rate": 0.2`, "rules[6].method.rate"),
+    (`"cv": 0.4`, "breeding.noise.cv"),
+    (`"cv": 0.25`, "survey.noise.cv"),
+  )
+  (most, hint) = if path.ends_with("rate") { (2.0, "12% as 0.12") } else { (3.0, "40% as 0.4") }
+
+  source = cod.utf8() else panic("the example is text")
+  for number in [F64(drawn) / 100.0, -0.01, 0.0, most, most + 5e-16, 1e308] {
+    found = mistake_in(source.replace(setting, "{setting.cut(':').0}: {number}"))
+    if number < 0.0 {
+      expect found == "{path}: must be 0 or more"
+    } else if number > most {
+      expect found == "{path}: can't be more than {most}. Write {hint}"
+    } else {
+      expect found == "none"
+    }
+  }
+}
+
 test "the danger level is in tonnes, or a share of the unfished breeding stock" {
   expect parse(calm).danger_tonnes == 45.0
   expect parse(calm_with(`"tonnes": 45`, `"share_of_unfished": 0.25`)).danger_tonnes == 20.0
