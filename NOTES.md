@@ -1,8 +1,8 @@
 # Notes
 
 ## Open questions about the spec
-- **Should a rate above 1 be refused?** It's run, since fish that don't breed yet can be caught too.
-  So a `rate` of 12 that was meant as 12% gets no warning, and nor does a `cv` of 40.
+- **Should `survey.bias` and `good_years.boost` have upper limits too?** They have none, so a `bias`
+  of 110 that was meant as 110% is run as typed.
 
 ## Rules that must always hold
 1. A rule sees only surveys that are already published, and never the true stock.

@@ -4,9 +4,12 @@ import json { Json }
 import random { Rng }
 import ./amounts { Amount, Share, checked }
 
+// A coefficient of variation: a standard deviation over its mean.
+pub type Cv = Amount where it <= 3.0, "can't be more than 3. Write 40% as 0.4"
+
 // A lognormal factor whose average is 1.
 pub data Noise is Json {
-  cv: Amount,                // its standard deviation
+  cv: Cv,                    // its standard deviation
   persistence: Share = 0.0,  // the correlation between one year's logarithm and the next's
 }
 

@@ -225,7 +225,8 @@ test "a mistake in the scenario exits with 1" with scenarios {
       stderr: "quota: must be JSON, but has a syntax error at line 2, column 14\n",
     }
 
-    expect run_command("-", input: calm_with(`"rate": 0.5`, `"rate": 1e308`)) == CommandResult {
+    overflowing = calm_with(`"delay_years": 1`, `"delay_years": 1, "bias": 1e308`)
+    expect run_command("-", input: overflowing) == CommandResult {
       exit_code: 1,
       stderr: "quota: the scenario's numbers grow too large to calculate with\n",
     }

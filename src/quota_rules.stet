@@ -16,19 +16,21 @@ pub data Rule is Json {
 
 // A rate is tonnes of quota for each tonne of estimated breeding stock. It can be above 1, since
 // fish that don't breed yet can be caught too.
+pub type Rate = Amount where it <= 2.0, "can't be more than 2. Write 12% as 0.12"
+
 pub type Method = fixed(Fixed) | proportional(Proportional) | ramp(Ramp) | escapement(Escapement)
 pub Method is Json { tag = :member("type") }
 
 pub data Fixed { tonnes: Amount }
 
-pub data Proportional { rate: Amount }
+pub data Proportional { rate: Rate }
 
 // The rate rises in a straight line from nothing to its full value.
-pub data Ramp { rate: Amount, closed_below: Amount, full_above: Amount }
+pub data Ramp { rate: Rate, closed_below: Amount, full_above: Amount }
   where closed_below <= full_above, "closed_below can't be more than full_above"
 
 // The rate applies only to what's above the reserve.
-pub data Escapement { rate: Amount, reserve: Amount }
+pub data Escapement { rate: Rate, reserve: Amount }
 
 data Advice {
   tonnes: Amount,  // what the method asks for

@@ -59,6 +59,11 @@ test "an escapement rule takes from what's above its reserve" {
   expect quota_after(escapement, [each(100.0, 20.0)]) == 0.0
 }
 
+test "a quota that no float can hold is refused" {
+  double = Rule { name: "", method: :proportional(Proportional { rate: 2.0 }) }
+  expect quota_after(double, [1e308]) fails amounts.TooLarge {}
+}
+
 test "max_change holds back a rise and a fall" {
   expect quota_after(steadied(quarter), [4000.0]) == 100.0
   expect quota_after(steadied(quarter), [280.0]) == 70.0
