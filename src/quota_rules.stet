@@ -1,5 +1,7 @@
 // The candidate rules. A quota depends on the published surveys and the last quota, and this module
 // has no way to reach the stock itself.
+part proofs/worse_news
+
 import json { Json }
 import ./amounts { Amount, Share, checked }
 import ./surveys { Count, Published, Survey, figures_of }
@@ -141,6 +143,10 @@ pub fn Rule.quota(self, published: Published, last_quota: Amount) -> Amount {
   // An escapement rule leaves its reserve alone, unless its own rate asks for more.
   claim if succeeds and @estimate(figures) is some(estimate) and @method is :escapement(rule) {
     if rule.rate <= 1.0 and estimate > rule.reserve { result <= estimate - rule.reserve }
+  } by {
+    if @estimate(figures) is some(estimate) and @method is :escapement(rule) {
+      share_is_no_more(rule.rate, estimate - rule.reserve)
+    }
   }
 
   // No estimate lets an open fishery's quota rise by more than it's allowed to.
@@ -182,6 +188,21 @@ pub proof fn worse_news_never_raises_a_quota(
       and rule.quota(better, last_quota) returns after_better {
     after_worse <= after_better
   }
+
+  if rule.estimate(figures_of(worse.surveys)) is some(low)
+      and rule.estimate(figures_of(better.surveys)) is some(high)
+      and low <= high
+      and rule.quota(worse, last_quota) returns _
+      and rule.quota(better, last_quota) returns _ {
+    prove 0.0 <= low and high <= F64.max_value()
+    asks_no_more_on_worse_news(rule.method, low, high)
+    prove rule.quota_for(figures_of(worse.surveys), last_quota)
+      <= rule.quota_for(figures_of(better.surveys), last_quota)
+  }
+}
+
+proof fn share_is_no_more(share: Amount, whole: F64) {
+  claim if share <= 1.0 and 0.0 <= whole <= F64.max_value() { share * whole <= whole }
 }
 
 proof fn sum_of_figures(surveys: [Survey]) {
