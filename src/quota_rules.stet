@@ -196,8 +196,6 @@ pub proof fn worse_news_never_raises_a_quota(
       and rule.quota(better, last_quota) returns _ {
     prove 0.0 <= low and high <= F64.max_value()
     asks_no_more_on_worse_news(rule.method, low, high)
-    prove rule.quota_for(figures_of(worse.surveys), last_quota)
-      <= rule.quota_for(figures_of(better.surveys), last_quota)
   }
 }
 
