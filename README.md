@@ -103,8 +103,16 @@ Proved, for every study that finishes:
   the breeding stock at the start of its own year, times the bias and that year's error.
 - Take two trials with the same rule, opening quota and survey schedule and bias. While their
   published surveys agree, so do their quotas, however different their true stocks are.
+
+**A quota stays within its rule's bounds.**
+- For the same rule and the same last quota, a lower estimate never gives a larger quota.
 - An estimate below `closed_below`, or at or below a `reserve`, gives a quota of 0, whatever
   `max_change` is.
+- Once a survey is published, an escapement rule whose `rate` is at most 1 never sets a quota above
+  its estimated surplus.
+- After a quota above 0, a rule with `max_change` never sets more than that quota plus the larger of
+  its two allowances.
+- A quota is always between the last one and what the method asks for.
 
 **The catch never exceeds the fish present.**
 - Each year the stock is fished exactly once, and then grows a year older. The catch at any age is
@@ -134,7 +142,8 @@ The proofs go by the formulas as they're written in the claims, in floating poin
 that those suit a real stock, and nothing has been compared with another fisheries tool.
 
 Only tested:
-- Reading the scenario and the options, and that a sound scenario is run and not refused.
+- Reading the scenario and the options, which includes refusing a `rate` or a `cv` that's too high,
+  and that a sound scenario is run and not refused.
 - The breeding curves and the unfished stock, and so any start or danger level that's a share of it.
 - That the noise and the good years have the averages, spread and persistence that were asked for.
 - The figures for a poor trial, swing and quota caught.
