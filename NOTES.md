@@ -1,23 +1,28 @@
 # Notes
 
 ## Open questions about the spec
-- **Should `survey.bias` and `good_years.boost` have upper limits too?** They have none, so a `bias`
-  of 110 that was meant as 110% is run as typed.
+- **Should a stress that can't have any effect be refused?** One with only a name is run, and so is
+  a `survey_bias` for years that have no survey. Each shows the unstressed figures, so a rule can
+  look safe under a stress that never reached it.
 
 ## Rules that must always hold
 1. A rule sees only surveys that are already published, and never the true stock.
 2. The catch at any age never exceeds the fish present, and a year's catch never exceeds its quota.
 3. A trial counts as one collapse if the breeding stock ever fell dangerously low, however often it
    fell and even if it recovered. Otherwise it counts as none.
-4. A rule above my collapse limit is never ranked, and every other rule is.
-5. The comparison is fair: every rule meets the same breeding years and the same survey errors, and
-   its results don't depend on which other rules I list.
+4. A rule is ranked exactly when it's within the unstressed limit and every stress's limit.
+5. The comparison is fair: every rule meets the same breeding years and the same survey errors,
+   stressed or not, and its results don't depend on which other rules or stresses I list.
 6. The same scenario and seed always give the same report.
 7. For the same rule and the same last quota, a lower estimate never gives a larger quota.
 8. After a quota above 0, a rule with `max_change` never raises it by more than the larger of its
    two allowances: that share of the last quota, and `allow_rise_tonnes`.
 9. Once a survey is published, an escapement rule whose `rate` is at most 1 never sets a quota above
    its estimated surplus, and sets 0 if there's none.
+10. Before a stress's first year, each trial is exactly as it is unstressed. A stress that changes
+    nothing gives exactly the unstressed figures.
+11. A stress never moves the starting fish, the unfished level or the danger level.
+12. The rules above about surveys, quotas, catches and counting collapses hold under each stress.
 
 ## Other rules
 - The collapse limit is a share of the trials. A rule exactly at the limit is ranked.
@@ -38,10 +43,17 @@
   breeding luck as it was, and the reverse.
 - A stock that dies out even without fishing has no unfished level, so its start has to be given in
   fish and its danger level in tonnes.
-- Unknown settings, blank or repeated rule names, and a limit with over nine decimal places are
-  refused.
+- Unknown settings, blank or repeated names of rules or of stresses, and a limit with over nine
+  decimal places are refused. A stress may have the same name as a rule.
+- `bias` and `survey_bias` are above 0 and at most 10. `boost` has no upper limit, since huge year
+  classes are real.
+- A stress's collapses are counted over the whole study, and not just over its own years.
+- Only a survey that's taken can hold up later ones. One that's delayed past the end of the study
+  holds up all the rest.
+- A stress that starts after the last year is a mistake even in a trace that doesn't use it.
 - Names are compared as they read. The kind or number of spaces, control or invisible characters and
   the way that an accent is typed don't make another name. Capitals and other alphabets do.
+  `--stress` finds its stress in the same way.
 - Years and trials are limited only by memory, at about 65 bytes a trial, and 100 bytes a year for
   each core. Over 2^48 of either is refused, but less than that can still use up the memory.
 - `-` in place of the scenario's file reads standard input. A pipe whose reader has gone ends the
