@@ -72,8 +72,8 @@ A rule's estimate is the mean of the latest `average_of` published surveys, by d
 | `ramp` | The same, but the rate falls in a straight line from `rate` at an estimate of `full_above` to 0 at `closed_below` |
 | `escapement` | `rate` × the surplus, which is the part of the estimate that's above `reserve` |
 
-A `rate` can be at most 2, and either `cv` at most 3. More is refused as a mistake, since it's
-likely to be a percentage: write 12% as 0.12, and 40% as 0.4.
+A `rate` can be at most 2, either `cv` at most 3, and a bias at most 10. More is refused as a
+mistake, since it's likely to be a percentage: write 12% as 0.12, 40% as 0.4, and 110% as 1.1.
 
 `max_change` holds a quota within that share of the last one, with these exceptions:
 - Below a ramp's `full_above`, a cut is made in full. A rise is still held.

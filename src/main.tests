@@ -368,7 +368,7 @@ test "a mistake in the scenario exits with 1" with scenarios {
       stderr: "quota: must be JSON, but has a syntax error at line 2, column 14\n",
     }
 
-    overflowing = calm_with(`"delay_years": 1`, `"delay_years": 1, "bias": 1e308`)
+    overflowing = calm_with(`"tonnes": 100`, `"tonnes": 1e308`)
     expect run_command("-", input: overflowing) == CommandResult {
       exit_code: 1,
       stderr: "quota: the scenario's numbers grow too large to calculate with\n",
@@ -376,7 +376,7 @@ test "a mistake in the scenario exits with 1" with scenarios {
   })
 }
 
-test "a rate or a cv that's typed as a percentage is refused" with scenarios {
+test "a rate, a cv or a bias that's typed as a percentage is refused" with scenarios {
   with_tool(() => {
     expect run_command("-", input: calm_with(`"rate": 0.5`, `"rate": 12`)) == CommandResult {
       exit_code: 1,
@@ -386,6 +386,12 @@ test "a rate or a cv that's typed as a percentage is refused" with scenarios {
     expect run_command("-", input: calm_with(`"cv": 0`, `"cv": 40`)) == CommandResult {
       exit_code: 1,
       stderr: "quota: breeding.noise.cv: can't be more than 3. Write 40% as 0.4\n",
+    }
+
+    biased = calm_with(`"delay_years": 1`, `"delay_years": 1, "bias": 110`)
+    expect run_command("-", input: biased) == CommandResult {
+      exit_code: 1,
+      stderr: "quota: survey.bias: can't be more than 10. Write 110% as 1.1\n",
     }
   })
 }

@@ -1,13 +1,13 @@
 // Reads the user's scenario file, and checks that it describes a study that can be run.
 import json { Json }
 import unicode
-import ./amounts { Amount, Positive, Share }
+import ./amounts { Amount, Share }
 import ./breeding { Curve }
 import ./luck { GoodYears, Noise, Odds }
 import ./quota_rules { Rule }
 import ./ranking { Limit }
 import ./stock { Ages, Stock }
-import ./surveys { Count, Delay, Programme }
+import ./surveys { Bias, Count, Delay, Programme }
 import ./trial { Fishery }
 
 // A number of years or of trials. Each gets an item in a list, and no list can be longer than this.
@@ -46,7 +46,7 @@ data Breeding {
 
 type Start = share_of_unfished(Share) | fish(List<Amount>)
 
-data Surveying { noise: Noise, bias: Positive = 1.0, delay_years: Delay, every_years: Count = 1 }
+data Surveying { noise: Noise, bias: Bias = 1.0, delay_years: Delay, every_years: Count = 1 }
 
 data Collapse { below: Danger, limit: Limit }
 

@@ -115,6 +115,21 @@ test "every rate is accepted from 0 to 2, and every cv from 0 to 3" (drawn: Hund
   }
 }
 
+test "a bias is above 0 and at most 10" {
+  (bias, expected) = each(
+    ("-1", "survey.bias: must be more than 0"),
+    ("0", "survey.bias: must be more than 0"),
+    ("5e-324", "none"),
+    ("10", "none"),
+    ("10.000000000000002", "survey.bias: can't be more than 10. Write 110% as 1.1"),
+  )
+  expect mistake(`"delay_years": 1`, `"delay_years": 1, "bias": ` + bias) == expected
+}
+
+test "a boost has no upper limit" {
+  expect mistake(`"curve"`, `"good_years": { "chance": 0.1, "boost": 1e300 }, "curve"`) == "none"
+}
+
 test "the danger level is in tonnes, or a share of the unfished breeding stock" {
   expect parse(calm).danger_tonnes == 45.0
   expect parse(calm_with(`"tonnes": 45`, `"share_of_unfished": 0.25`)).danger_tonnes == 20.0

@@ -4,10 +4,13 @@ import ./amounts { Amount, Positive, checked }
 pub type Count = Int where it >= 1, "must be 1 or more"
 pub type Delay = Int where it >= 0, "must be 0 or more"
 
+// The average estimate, as a multiple of the truth.
+pub type Bias = Positive where it <= 10.0, "can't be more than 10. Write 110% as 1.1"
+
 pub data Programme {
   delay_years: Delay,  // from a survey to the first quota that may use it
   every_years: Count,  // from one survey to the next
-  bias: Positive,      // the average estimate, as a multiple of the truth
+  bias: Bias,
 }
 
 // An estimate of the breeding stock at the start of a year.

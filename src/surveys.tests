@@ -1,3 +1,5 @@
+import ./amounts { TooLarge }
+
 // Returns the years of the surveys that are known in each of the first five years.
 fn known_years(delay_years: Delay, every_years: Count) -> Text {
   var office = Office.new(Programme { delay_years, every_years, bias: 1.0 })
@@ -24,4 +26,9 @@ test "an estimate is of the stock in the survey's own year, with its bias and it
   office.start_year(100.0, 0.5)
   office.start_year(7.0, 3.0)
   expect office.published().surveys == [Survey { year: 1, tonnes: 75.0 }]
+}
+
+test "an estimate that no float can hold is a failure" {
+  var office = Office.new(Programme { delay_years: 0, every_years: 1, bias: 10.0 })
+  expect office.start_year(1e308, 1.0) fails TooLarge {}
 }
