@@ -32,7 +32,7 @@ test "an unfished stock is the same a year later" {
   curve = Curve { shape: each(Shape.all), max_recruits: 8000.0, bend_tonnes: each(0.5, 4.0, 15.0) }
   unfished = curve.unfished_stock(two_ages) else panic("this stock can sustain itself")
   var next_year = copy unfished
-  next_year.grow_older(curve.recruits(unfished.breeding_tonnes()))
+  next_year.grow_older(curve.recruits(unfished.breeding_tonnes()), 1.0)
   for at, fish in unfished.fish {
     expect fish > 0.0 and fish.is_near(next_year.fish[at], fish * 1e-12)
   }
@@ -53,7 +53,7 @@ test "so is one of any ages" (stages: Stages, shape: Shape) {
   curve = Curve { shape, max_recruits: 1e6, bend_tonnes: 4.0 }
   unfished = curve.unfished_stock(ages) else panic("the youngest alone can sustain this stock")
   var next_year = copy unfished
-  next_year.grow_older(curve.recruits(unfished.breeding_tonnes()))
+  next_year.grow_older(curve.recruits(unfished.breeding_tonnes()), 1.0)
   for at, fish in unfished.fish {
     expect fish > 0.0 and fish.is_near(next_year.fish[at], fish * 1e-12)
   }

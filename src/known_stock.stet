@@ -2,6 +2,7 @@
 // it. Only claims use this module.
 import ./luck { YearLuck }
 import ./quota_rules { Rule }
+import ./stresses { Stress }
 import ./surveys { Programme, survey_years }
 import ./trial { Fishery, Year, run }
 
@@ -74,6 +75,7 @@ spec fn look_alike(
 // The true stock can't sway a quota. Two trials may have any fish, any breeding and any luck, and
 // as long as their published surveys have agreed, so do their quotas.
 pub proof fn only_published_surveys_sway_a_quota(
+  stress: Stress,
   rule: Rule,
   fishery: Fishery,
   luck: [YearLuck],
@@ -85,17 +87,25 @@ pub proof fn only_published_surveys_sway_a_quota(
   require identical(fishery.opening_quota, other_fishery.opening_quota)
   require year >= 1
 
-  claim if run(fishery, rule, luck) returns one
-      and run(other_fishery, rule, other_luck) returns other
+  claim if run(fishery, stress, rule, luck) returns one
+      and run(other_fishery, stress, rule, other_luck) returns other
       and look_alike(fishery.programme, year, one, luck, other, other_luck) {
     identical(one[year - 1].quota, other[year - 1].quota)
   }
 
-  if run(fishery, rule, luck) returns one
-      and run(other_fishery, rule, other_luck) returns other
+  if run(fishery, stress, rule, luck) returns one
+      and run(other_fishery, stress, rule, other_luck) returns other
       and look_alike(fishery.programme, year, one, luck, other, other_luck) {
     if year > 1 {
-      only_published_surveys_sway_a_quota(rule, fishery, luck, other_fishery, other_luck, year - 1)
+      only_published_surveys_sway_a_quota(
+        stress,
+        rule,
+        fishery,
+        luck,
+        other_fishery,
+        other_luck,
+        year - 1,
+      )
     }
 
     prove identical(

@@ -149,36 +149,41 @@ fn part_of(whole: Amount, share: Share) -> Amount {
 }
 
 // The number of fish that reach an age: the recruits, or the survivors of the age below.
-spec fn reaching(ages: [Age], fish: [F64], recruits: F64, at: Int) -> F64 {
+spec fn reaching(ages: [Age], fish: [F64], recruits: F64, survival_times: F64, at: Int) -> F64 {
   require 0 <= at < ages.size == fish.size
 
-  if at == 0 { recruits } else { fish[at - 1] * ages[at - 1].survival }
+  if at == 0 { recruits } else { fish[at - 1] * (ages[at - 1].survival * survival_times) }
 }
 
 // The fish of each age a year later. The last age also keeps its own survivors.
-pub spec fn a_year_older(ages: [Age], fish: [F64], recruits: F64) -> [F64] {
+pub spec fn a_year_older(ages: [Age], fish: [F64], recruits: F64, survival_times: F64) -> [F64] {
   require fish.size == ages.size
 
   range_list(0, ages.size).map(at => {
-    newcomers = reaching(ages, fish, recruits, at)
-    if at == ages.size - 1 { newcomers + fish[at] * ages[at].survival } else { newcomers }
+    newcomers = reaching(ages, fish, recruits, survival_times, at)
+    survivors = fish[at] * (ages[at].survival * survival_times)
+    if at == ages.size - 1 { newcomers + survivors } else { newcomers }
   })
 }
 
 // Some fish die of natural causes, the rest grow a year older, and the recruits join as the
-// youngest.
-pub fn Stock.grow_older(edit self, recruits: Amount) {
+// youngest. Every age's survival is multiplied by `survival_times`.
+pub fn Stock.grow_older(edit self, recruits: Amount, survival_times: Share) {
   claim identical(@ages, old @ages)
-  claim if succeeds { identical(@fish, a_year_older(@ages, old @fish, recruits)) }
+  claim if succeeds {
+    identical(@fish, a_year_older(@ages, old @fish, recruits, survival_times))
+  }
 
   var arriving = recruits
   oldest = @fish.size - 1
   for at in 0..oldest {
-    invariant identical(arriving, reaching(@ages, old @fish, recruits, at))
-    invariant every i in 0..at { identical(@fish[i], reaching(@ages, old @fish, recruits, i)) }
+    invariant identical(arriving, reaching(@ages, old @fish, recruits, survival_times, at))
+    invariant every i in 0..at {
+      identical(@fish[i], reaching(@ages, old @fish, recruits, survival_times, i))
+    }
 
-    arriving = replace(edit @fish[at], arriving) * @ages[at].survival
+    arriving = replace(edit @fish[at], arriving) * (@ages[at].survival * survival_times)
   }
 
-  @fish[oldest] = checked(arriving + @fish[oldest] * @ages[oldest].survival)
+  @fish[oldest] = checked(arriving + @fish[oldest] * (@ages[oldest].survival * survival_times))
 }

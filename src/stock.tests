@@ -41,13 +41,19 @@ test "a closed fishery catches nothing, even of fish too light to weigh" {
 
 test "survivors move up an age, and gather in the oldest" {
   var stock = three_ages()
-  stock.grow_older(100.0)
+  stock.grow_older(100.0, 1.0)
   expect stock.fish == [100.0, 4000.0, 3000.0 + 500.0]
+}
+
+test "a lower survival thins every age, but not the recruits" {
+  var stock = three_ages()
+  stock.grow_older(100.0, 0.5)
+  expect stock.fish == [100.0, 2000.0, 1500.0 + 250.0]
 }
 
 test "with a single age, the recruits join its survivors" {
   var stock = Stock.new([three_ages().ages[0]], [80.0])
-  stock.grow_older(100.0)
+  stock.grow_older(100.0, 1.0)
   expect stock.fish == [140.0]
 }
 

@@ -6,18 +6,21 @@ import ./ranking { Ranking, beats, is_above, is_best_first }
 import ./scenario { Scenario }
 import ./scores { Outcome, Score }
 import ./stock { breeding_weight }
+import ./stresses { Stress, unstressed }
 import ./trial { Year }
 import ./true_stock { fell_low, fish_after, is_weighed }
 
-// Trials are numbered from 1. A trial's luck comes from its number and the seed, whatever the rule.
-pub fn history(scenario: Scenario, rule: Rule, number: Int) -> List<Year> {
-  // The trial runs for all of the scenario's years, on luck that's drawn without the rule.
+// Trials are numbered from 1. A trial's luck comes from its number and the seed, whatever the
+// stress and the rule.
+pub fn history(scenario: Scenario, stress: Stress, rule: Rule, number: Int) -> List<Year> {
+  // The trial runs for all of the scenario's years, on luck that's drawn without either.
   claim if succeeds { result.size == scenario.years }
   claim if succeeds {
     identical(
       result,
       trial.run(
         scenario.fishery,
+        stress,
         rule,
         luck.draw(scenario.odds, scenario.seed, number, scenario.years),
       ),
@@ -27,56 +30,62 @@ pub fn history(scenario: Scenario, rule: Rule, number: Int) -> List<Year> {
   spec start = scenario.fishery.start
   claim if succeeds {
     every at, year in result {
-      year.breeding_at_end == breeding_weight(start.ages, fish_after(start, result[..at + 1]))
+      year.breeding_at_end
+        == breeding_weight(start.ages, fish_after(start, stress, result[..at + 1]))
     }
   }
 
   years = luck.draw(scenario.odds, scenario.seed, number, scenario.years)
-  trial.run(scenario.fishery, rule, years)
+  trial.run(scenario.fishery, stress, rule, years)
 }
 
-fn outcome(scenario: Scenario, rule: Rule, number: Int) -> Outcome {
+fn outcome(scenario: Scenario, stress: Stress, rule: Rule, number: Int) -> Outcome {
   claim if succeeds {
-    result.has_collapsed
-      == fell_low(scenario.fishery.start, history(scenario, rule, number), scenario.danger_tonnes)
+    result.has_collapsed == fell_low(
+      scenario.fishery.start,
+      stress,
+      history(scenario, stress, rule, number),
+      scenario.danger_tonnes,
+    )
   }
 
   claim if succeeds {
     identical(
       result.landed,
-      history(scenario, rule, number).map(year => F64(year.landed)).sum() / F64(scenario.years),
+      history(scenario, stress, rule, number).map(year => F64(year.landed)).sum()
+        / F64(scenario.years),
     )
   }
 
-  Outcome.of(history(scenario, rule, number), scenario.danger_tonnes)
+  Outcome.of(history(scenario, stress, rule, number), scenario.danger_tonnes)
 }
 
-spec fn has_collapsed(scenario: Scenario, rule: Rule, number: Int) -> Bool {
+spec fn has_collapsed(scenario: Scenario, stress: Stress, rule: Rule, number: Int) -> Bool {
   1 <= number <= scenario.trials
-    and outcome(scenario, rule, number) returns ended
+    and outcome(scenario, stress, rule, number) returns ended
     and ended.has_collapsed
 }
 
-spec fn landed_in(scenario: Scenario, rule: Rule, number: Int) -> F64 {
-  if 1 <= number <= scenario.trials and outcome(scenario, rule, number) returns ended {
+spec fn landed_in(scenario: Scenario, stress: Stress, rule: Rule, number: Int) -> F64 {
+  if 1 <= number <= scenario.trials and outcome(scenario, stress, rule, number) returns ended {
     ended.landed
   } else {
     0.0
   }
 }
 
-fn all_outcomes(scenario: Scenario, rule: Rule) -> List<Outcome> {
+fn all_outcomes(scenario: Scenario, stress: Stress, rule: Rule) -> List<Outcome> {
   claim if succeeds { result.size == scenario.trials }
   claim if succeeds {
     every at, ended in result {
-      outcome(scenario, rule, at + 1) returns own and identical(ended, own)
+      outcome(scenario, stress, rule, at + 1) returns own and identical(ended, own)
     }
   }
 
-  parallel.filled_by(scenario.trials, at => outcome(scenario, rule, at + 1))
+  parallel.filled_by(scenario.trials, at => outcome(scenario, stress, rule, at + 1))
 }
 
-fn score(scenario: Scenario, rule: Rule) -> Score {
+fn score(scenario: Scenario, stress: Stress, rule: Rule) -> Score {
   claim if succeeds { result.name == rule.name }
 
   // Each trial counts at most once as a collapse.
@@ -85,28 +94,31 @@ fn score(scenario: Scenario, rule: Rule) -> Score {
   // Every trial that collapsed is counted, and no other.
   claim if succeeds {
     result.collapses
-      == range_list(0, scenario.trials).count(at => has_collapsed(scenario, rule, at + 1))
+      == range_list(0, scenario.trials).count(at => has_collapsed(scenario, stress, rule, at + 1))
   }
 
   // The average catch is over every trial.
   claim if succeeds {
     identical(
       result.average_catch,
-      range_list(0, scenario.trials).map(at => landed_in(scenario, rule, at + 1)).sum()
+      range_list(0, scenario.trials).map(at => landed_in(scenario, stress, rule, at + 1)).sum()
         / F64(scenario.trials),
     )
   }
 
-  outcomes = all_outcomes(scenario, rule)
+  outcomes = all_outcomes(scenario, stress, rule)
 
   // Matching the outcomes to the trials one by one keeps the proof of the count quick.
-  prove every at, ended in outcomes { ended.has_collapsed == has_collapsed(scenario, rule, at + 1) }
+  prove every at, ended in outcomes {
+    ended.has_collapsed == has_collapsed(scenario, stress, rule, at + 1)
+  }
+
   Score.of(rule.name, outcomes)
 }
 
 pub fn compare(scenario: Scenario) -> Ranking {
   // Each rule's own score is there exactly once, and nothing else is.
-  spec own = scenario.rules.map(rule => score(scenario, rule))
+  spec own = scenario.rules.map(rule => score(scenario, unstressed, rule))
   claim if succeeds { is_permutation(result.ranked + result.excluded, own) }
   claim if succeeds { is_best_first(result.ranked) }
 
@@ -135,18 +147,24 @@ pub fn compare(scenario: Scenario) -> Ranking {
     }
   }
 
-  ranking.rank(scenario.rules.map(rule => score(scenario, rule)), scenario.limit)
+  ranking.rank(scenario.rules.map(rule => score(scenario, unstressed, rule)), scenario.limit)
 }
 
 // The comparison is fair: a rule's score is the same whichever other rules are listed.
-pub proof fn other_rules_make_no_difference(one: Scenario, other: Scenario, rule: Rule) {
+pub proof fn other_rules_make_no_difference(
+  one: Scenario,
+  other: Scenario,
+  stress: Stress,
+  rule: Rule,
+) {
   require identical(other, Scenario { ..one, rules: other.rules })
 
-  claim if score(one, rule) returns first and score(other, rule) returns second {
+  claim if score(one, stress, rule) returns first and score(other, stress, rule) returns second {
     identical(first, second)
   }
 
-  if all_outcomes(one, rule) returns first and all_outcomes(other, rule) returns second {
+  if all_outcomes(one, stress, rule) returns first
+      and all_outcomes(other, stress, rule) returns second {
     prove every at in 0..first.size { identical(first[at], second[at]) }
   }
 }

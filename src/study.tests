@@ -37,7 +37,7 @@ test "a rule's score doesn't depend on the other rules, or on their order" {
 
 // Returns each year's recruits as a multiple of the curve's, and each survey as one of the truth.
 fn luck_met(scenario: Scenario, rule: Rule, number: Int) -> List<F64> {
-  years = history(scenario, rule, number)
+  years = history(scenario, unstressed, rule, number)
   var factors = List<F64>()
   for year in years {
     factors.push(year.recruits / scenario.fishery.curve.recruits(year.breeding_at_start))
@@ -73,7 +73,7 @@ test "scores match a plain model" (seed: Int, shape: Shape, delay: Few, gap: Few
       model.add_trial(edit totals, scenario, rule, luck.draw(scenario.odds, seed, number, 12))
     }
 
-    actual = score(scenario, rule)
+    actual = score(scenario, unstressed, rule)
     average_catch = totals.landed / (6.0 * 12.0)
     expect actual.collapses == totals.collapses
     expect actual.average_catch.is_near(average_catch, 1e-6)

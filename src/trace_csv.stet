@@ -2,6 +2,7 @@
 import csv
 import ./amounts { Amount }
 import ./scenario { Scenario }
+import ./stresses { unstressed }
 import ./study
 
 data Row {
@@ -22,7 +23,7 @@ pub fn trial_by_year(scenario: Scenario, number: Int) -> Text {
   var writer = csv.Writer.for_people(',', line_ending: :lf)
   writer.write_header<Row>()
   for rule in scenario.rules {
-    for at, year in study.history(scenario, rule, number) {
+    for at, year in study.history(scenario, unstressed, rule, number) {
       row = Row {
         rule: rule.name,
         year: at + 1,

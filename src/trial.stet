@@ -7,10 +7,11 @@ import ./known_stock {
 import ./luck { YearLuck }
 import ./quota_rules { Rule }
 import ./stock { Stock, breeding_weight }
+import ./stresses { Stress }
 import ./surveys { Office, Programme, Survey, figures_of }
-import ./true_stock { fish_after, has_bred, is_fished, is_weighed }
+import ./true_stock { factor_in, fish_after, has_bred, is_fished, is_weighed }
 
-// All that a trial needs apart from its rule and its luck.
+// All that a trial needs apart from its stress, its rule and its luck.
 pub data Fishery {
   start: Stock,
   curve: Curve,
@@ -29,7 +30,7 @@ pub data Year {
 }
 
 // In each year the stock is surveyed and breeds, then it's fished, and then it grows older.
-pub fn run(fishery: Fishery, rule: Rule, luck: [YearLuck]) -> List<Year> {
+pub fn run(fishery: Fishery, stress: Stress, rule: Rule, luck: [YearLuck]) -> List<Year> {
   claim if succeeds { result.size == luck.size }
   claim if succeeds {
     every year in result { year.landed <= year.quota }
@@ -38,15 +39,17 @@ pub fn run(fishery: Fishery, rule: Rule, luck: [YearLuck]) -> List<Year> {
   // Every year's figures are those of one stock, which is fished exactly once a year.
   spec start = fishery.start
   claim if succeeds {
-    every at, year in result { is_weighed(year, start, result[..at]) }
+    every at, year in result { is_weighed(year, start, stress, result[..at]) }
   }
 
   claim if succeeds {
-    every at, year in result { is_fished(year, start, result[..at]) }
+    every at, year in result { is_fished(year, start, stress, result[..at]) }
   }
 
   claim if succeeds {
-    every at, year in result { has_bred(year, fishery.curve, luck[at]) }
+    every at, year in result {
+      has_bred(year, fishery.curve, luck[at], factor_in(stress, at + 1, stress.recruits_times))
+    }
   }
 
   // The quota that's fished is the rule's answer to the published surveys and last year's quota.
@@ -71,10 +74,11 @@ pub fn run(fishery: Fishery, rule: Rule, luck: [YearLuck]) -> List<Year> {
   var quota = fishery.opening_quota, breeding = stock.breeding_tonnes()
   var years = List<Year>()
   for year_luck in luck {
-    invariant identical(stock.ages, start.ages) and identical(stock.fish, fish_after(start, years))
+    invariant identical(stock.ages, start.ages)
+      and identical(stock.fish, fish_after(start, stress, years))
     invariant identical(breeding, breeding_weight(stock.ages, stock.fish))
-    invariant every at, year in years { is_weighed(year, start, years[..at]) }
-    invariant every at, year in years { is_fished(year, start, years[..at]) }
+    invariant every at, year in years { is_weighed(year, start, stress, years[..at]) }
+    invariant every at, year in years { is_fished(year, start, stress, years[..at]) }
     invariant identical(office.programme, programme) and office.year == years.size
     invariant identical(office.readings, readings_of(programme, years, luck))
     invariant identical(quota, quota_after(fishery, years))
@@ -86,9 +90,11 @@ pub fn run(fishery: Fishery, rule: Rule, luck: [YearLuck]) -> List<Year> {
     published = office.published()
     quota = rule.quota(published, quota)
 
-    recruits = checked(fishery.curve.recruits(breeding_at_start) * year_luck.breeding)
+    in_force = stress.in_year(years.size + 1)
+    average_recruits = fishery.curve.recruits(breeding_at_start)
+    recruits = checked(average_recruits * year_luck.breeding * in_force.recruits_times)
     landed = stock.harvest(quota).tonnes
-    stock.grow_older(recruits)
+    stock.grow_older(recruits, in_force.survival_times)
     breeding = stock.breeding_tonnes()
 
     years.push(Year {

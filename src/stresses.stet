@@ -1,0 +1,20 @@
+// A way in which the scenario's assumptions might be wrong for some years.
+import ./amounts { Share }
+import ./surveys { Count }
+
+pub type RecruitsFactor = F64 where 0.0 <= it <= 2.0, "must be from 0 to 2"
+
+// Both of its years are included. By default it covers every year, and changes nothing.
+pub data Stress {
+  from_year: Count = 1,
+  to_year: Count = Int.max_value(),
+  recruits_times: RecruitsFactor = 1.0,
+  survival_times: Share = 1.0,
+}
+
+pub const unstressed = Stress {}
+
+// Returns what's in force in a year.
+pub fn Stress.in_year(self, year: Int) -> Stress {
+  if @from_year <= year <= @to_year { self } else { unstressed }
+}
