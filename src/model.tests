@@ -3,6 +3,7 @@
 import ./luck { YearLuck }
 import ./quota_rules { Rule }
 import ./scenario { Scenario }
+import ./stresses { Stress }
 
 pub data Totals { landed: F64 = 0.0, change: F64 = 0.0, quota: F64 = 0.0, collapses: Int = 0 }
 
@@ -45,12 +46,19 @@ pub fn next_quota(rule: Rule, published: [F64], last: F64) -> F64 {
   }
 }
 
-pub fn add_trial(edit totals: Totals, scenario: Scenario, rule: Rule, luck: [YearLuck]) {
+pub fn add_trial(
+  edit totals: Totals,
+  scenario: Scenario,
+  stress: Stress,
+  rule: Rule,
+  luck: [YearLuck],
+) {
   ages = scenario.fishery.start.ages
   programme = scenario.fishery.programme
   var fish = scenario.fishery.start.fish.map(count => F64(count))
   var quota: F64 = scenario.fishery.opening_quota
   var truths = List<F64>(), catches = List<F64>()
+  is_stressed = List.filled_by(luck.size, at => at >= stress.from_year - 1 and at < stress.to_year)
 
   // The last pass only measures the stock that the last year left.
   for year in 0..=luck.size {
@@ -60,9 +68,16 @@ pub fn add_trial(edit totals: Totals, scenario: Scenario, rule: Rule, luck: [Yea
 
     var published = List<F64>()
     for made in 0..=year {
-      if made % programme.every_years == 0 and made + programme.delay_years <= year {
-        published.push(truths[made] * programme.bias * luck[made].survey)
+      if made % programme.every_years != 0 { continue }
+
+      var delay: Int = programme.delay_years, bias: F64 = programme.bias
+      if is_stressed[made] {
+        delay += stress.extra_delay_years
+        bias = stress.survey_bias else programme.bias
       }
+
+      if made + delay > year { break }
+      published.push(truths[made] * bias * luck[made].survey)
     }
 
     quota = next_quota(rule, published, quota)
@@ -72,10 +87,11 @@ pub fn add_trial(edit totals: Totals, scenario: Scenario, rule: Rule, luck: [Yea
     effort = if most == 0.0 { 0.0 } else { min(quota / most, 1.0) }
     var next = List.filled(ages.size, 0.0), landed = 0.0
     next[0] = recruits(scenario, truths[year]) * luck[year].breeding
+    if is_stressed[year] { next[0] *= stress.recruits_times }
     for at, age in ages {
       landed += tonnes[at] * age.catchability * effort
-      next[min(at + 1, ages.size - 1)] += fish[at] * (1.0 - age.catchability * effort)
-        * age.survival
+      survival = if is_stressed[year] { age.survival * stress.survival_times } else { age.survival }
+      next[min(at + 1, ages.size - 1)] += fish[at] * (1.0 - age.catchability * effort) * survival
     }
 
     fish = next

@@ -1,4 +1,5 @@
 import ./model
+import ./stresses { unstressed }
 import ./surveys { Office, Programme }
 
 const fixed = Rule { name: "", method: :fixed(Fixed { tonnes: 30.0 }) }
@@ -12,7 +13,7 @@ const ramp = Rule {
 
 // Returns the quota once these estimates have been published, oldest first.
 fn quota_after(rule: Rule, estimates: [F64], last_quota: Amount = 80.0) -> Amount {
-  var office = Office.new(Programme { delay_years: 0, every_years: 1, bias: 1.0 })
+  var office = Office.new(Programme { delay_years: 0, every_years: 1, bias: 1.0 }, unstressed)
   for estimate in estimates { office.start_year(estimate, 1.0) }
   rule.quota(office.published(), last_quota)
 }

@@ -1,6 +1,6 @@
 // A way in which the scenario's assumptions might be wrong for some years.
 import ./amounts { Share }
-import ./surveys { Count }
+import ./surveys { Bias, Count, Delay }
 
 pub type RecruitsFactor = F64 where 0.0 <= it <= 2.0, "must be from 0 to 2"
 
@@ -10,6 +10,9 @@ pub data Stress {
   to_year: Count = Int.max_value(),
   recruits_times: RecruitsFactor = 1.0,
   survival_times: Share = 1.0,
+  // These two go by the year in which a survey is taken, whenever it's published.
+  survey_bias: Bias? = none,
+  extra_delay_years: Delay = 0,
 }
 
 pub const unstressed = Stress {}

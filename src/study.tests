@@ -60,25 +60,67 @@ test "every rule meets the same luck in a trial, and the next trial's is differe
 
 type Few = Int where 0 <= it <= 4
 
+fn expect_match_with_model(scenario: Scenario, stress: Stress) {
+  for rule in scenario.rules {
+    var totals = model.Totals {}
+    for number in 1..=6 {
+      years = luck.draw(scenario.odds, scenario.seed, number, 12)
+      model.add_trial(edit totals, scenario, stress, rule, years)
+    }
+
+    actual = score(scenario, stress, rule)
+    average_catch = totals.landed / (6.0 * 12.0)
+    expect actual.collapses == totals.collapses
+    expect actual.average_catch.is_near(average_catch, 1e-6)
+    expect (actual.swing * average_catch).is_near(totals.change / (6.0 * 11.0), 1e-6)
+    expect ((actual.quota_caught else 0.0) * totals.quota).is_near(totals.landed, 1e-4)
+  }
+}
+
 test "scores match a plain model" (seed: Int, shape: Shape, delay: Few, gap: Few, greed: Few) {
   var scenario = short_cod(seed)
   scenario.fishery.curve.shape = shape
   scenario.fishery.programme.delay_years = delay
   scenario.fishery.programme.every_years = gap + 1
   scenario.fishery.opening_quota = 12_000.0 * F64(greed)
+  expect_match_with_model(scenario, unstressed)
+}
 
+// Small numbers from which to make a stress that falls in short_cod's years.
+data Dials { start: Few, length: Few, recruits: Few, survival: Few, bias: Few?, delay: Few }
+
+fn Dials.stress(self) -> Stress {
+  Stress {
+    from_year: 1 + 2 * @start,
+    to_year: 1 + 2 * @start + @length * @length,
+    recruits_times: F64(@recruits) / 2.0,
+    survival_times: (F64(@survival) / 4.0).sqrt(),
+    survey_bias: if @bias is some(step) { 0.5 + 0.3 * F64(step) } else { none },
+    extra_delay_years: @delay,
+  }
+}
+
+test "so do scores under a stress" (seed: Int, delay: Few, gap: Few, dials: Dials) {
+  var scenario = short_cod(seed)
+  scenario.fishery.programme.delay_years = delay
+  scenario.fishery.programme.every_years = gap + 1
+  expect_match_with_model(scenario, dials.stress())
+}
+
+test "before a stress's first year, a trial is as it is unstressed" (seed: Int, dials: Dials) {
+  scenario = short_cod(seed)
+  stress = dials.stress()
   for rule in scenario.rules {
-    var totals = model.Totals {}
-    for number in 1..=6 {
-      model.add_trial(edit totals, scenario, rule, luck.draw(scenario.odds, seed, number, 12))
-    }
+    expect history(scenario, stress, rule, 1)[..stress.from_year - 1]
+      == history(scenario, unstressed, rule, 1)[..stress.from_year - 1]
+  }
+}
 
-    actual = score(scenario, unstressed, rule)
-    average_catch = totals.landed / (6.0 * 12.0)
-    expect actual.collapses == totals.collapses
-    expect actual.average_catch.is_near(average_catch, 1e-6)
-    expect (actual.swing * average_catch).is_near(totals.change / (6.0 * 11.0), 1e-6)
-    expect ((actual.quota_caught else 0.0) * totals.quota).is_near(totals.landed, 1e-4)
+test "a stress that changes nothing gives the unstressed scores" {
+  scenario = short_cod(4)
+  stress = Stress { from_year: 3, to_year: 9, survey_bias: scenario.fishery.programme.bias }
+  for rule in scenario.rules {
+    expect score(scenario, stress, rule) == score(scenario, unstressed, rule)
   }
 }
 

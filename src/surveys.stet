@@ -1,5 +1,6 @@
 // The only link between the true stock and the rules: imperfect estimates, published late.
 import ./amounts { Amount, Positive, checked }
+import ./stresses { Stress }
 
 pub type Count = Int where it >= 1, "must be 1 or more"
 pub type Delay = Int where it >= 0, "must be 0 or more"
@@ -32,23 +33,53 @@ pub spec fn survey_years(programme: Programme, through: Int) -> [Int] {
     1 <= year <= through and (year - 1) % programme.every_years == 0
   }
 
+  claim every later in 0..result.size {
+    every earlier in 0..later { result[earlier] < result[later] }
+  }
+
   if through < 1 { return [] }
   earlier = survey_years(programme, through - 1)
   if (through - 1) % programme.every_years == 0 { earlier + [through] } else { earlier }
 }
 
+// The bias of a survey that's made in a year.
+pub spec fn bias_in(programme: Programme, stress: Stress, made: Int) -> F64 {
+  if stress.from_year <= made <= stress.to_year and stress.survey_bias is some(bias) { return bias }
+
+  programme.bias
+}
+
+// The year in which a survey's own delay is over.
+pub spec fn due_year(programme: Programme, stress: Stress, made: Int) -> Int {
+  extra = if stress.from_year <= made <= stress.to_year { stress.extra_delay_years } else { 0 }
+  made + programme.delay_years + extra
+}
+
+// The years whose surveys are out by a year. They come out in order, so these are all the ones
+// before the first that isn't due.
+pub spec fn published_years(programme: Programme, stress: Stress, year: Int) -> [Int] {
+  claim every made in result { 1 <= made and due_year(programme, stress, made) <= year }
+
+  years = survey_years(programme, year)
+  years[..years.find_where(made => due_year(programme, stress, made) > year) else years.size]
+}
+
 // Holds every survey that has been made, and gives out only those that are due.
 pub type Office {
   pub readonly programme: Programme,
+  pub readonly stress: Stress,
   pub readonly year: Size = 0,
   surveys: List<Survey> = [],
   published_count: Size = 0,
   // What a survey would have shown in each year so far, whether or not one was made.
   pub readonly readings: ProofOnly<List<F64>> = proof_only([]),
 } where published_count <= surveys.size
-  // A survey is published as soon as its delay is over, and no sooner.
-  claim every at, survey in @surveys {
-    (at < @published_count) == (survey.year + @programme.delay_years <= @year)
+  // A survey is published as soon as it and all the earlier ones are due, and no sooner.
+  claim every at in 0..@published_count {
+    due_year(@programme, @stress, @surveys[at].year) <= @year
+  }
+  claim if @published_count < @surveys.size {
+    due_year(@programme, @stress, @surveys[@published_count].year) > @year
   }
   claim every survey in @surveys { survey.year <= @year }
   claim every i in 0..@surveys.size {
@@ -65,25 +96,32 @@ pub spec fn are_dated_rightly(surveys: [Survey], readings: [F64]) -> Bool {
   }
 }
 
-pub fn Office.new(programme: Programme) -> Office { Office { programme } }
+pub fn Office.new(programme: Programme, stress: Stress) -> Office { Office { programme, stress } }
 
-// Moves on to the next year, makes a survey if it's a survey year, and publishes any that's due.
+// Moves on to the next year, makes a survey if it's a survey year, and publishes any that are out.
 // The first year is 1, and it has a survey.
 pub fn Office.start_year(edit self, true_tonnes: Amount, error: Amount) {
-  claim @programme == old @programme
+  claim @programme == old @programme and identical(@stress, old @stress)
   claim if succeeds { @year == old @year + 1 }
   claim if succeeds {
-    identical(@readings, old @readings + [true_tonnes * @programme.bias * error])
+    identical(
+      @readings,
+      old @readings + [true_tonnes * bias_in(@programme, @stress, @year) * error],
+    )
   }
 
+  bias = @stress.in_year(@year + 1).survey_bias else @programme.bias
   if @year % @programme.every_years == 0 {
-    tonnes = checked(true_tonnes * @programme.bias * error)
-    @surveys.push(Survey { year: @year + 1, tonnes })
+    @surveys.push(Survey { year: @year + 1, tonnes: checked(true_tonnes * bias * error) })
   }
 
-  @readings = proof_only(@readings + [true_tonnes * @programme.bias * error])
+  @readings = proof_only(@readings + [true_tonnes * bias * error])
   @year += 1
-  if @surveys.get(@published_count) is some(next) and @year - next.year >= @programme.delay_years {
+  while @surveys.get(@published_count) is some(next) {
+    // The two delays aren't added, since their sum could overflow.
+    years_overdue = @year - next.year - @programme.delay_years
+    if years_overdue < @stress.in_year(next.year).extra_delay_years { break }
+
     @published_count += 1
   }
 }
@@ -91,12 +129,9 @@ pub fn Office.start_year(edit self, true_tonnes: Amount, error: Amount) {
 pub fn Office.published(self) -> Published {
   claim result.year == @year and result.delay_years == @programme.delay_years
 
-  // These are all the surveys whose delay has passed, in order, each with its own year's figure.
+  // These are all the surveys that are out, in order, each with its own year's figure.
   claim result.surveys.map(survey => Int(survey.year))
-      == survey_years(@programme, @year - @programme.delay_years) by {
-    first_survey_years(@programme, @year, @year - @programme.delay_years, @published_count)
-  }
-
+    == published_years(@programme, @stress, @year)
   claim are_dated_rightly(result.surveys, @readings)
 
   Published {
@@ -104,6 +139,17 @@ pub fn Office.published(self) -> Published {
     delay_years: @programme.delay_years,
     surveys: @surveys[..@published_count],
   }
+}
+
+// With no extra delay, no survey waits for another: all those whose delay has passed are out.
+pub proof fn only_an_extra_delay_holds_surveys_up(programme: Programme, stress: Stress, year: Int) {
+  require stress.extra_delay_years == 0
+
+  claim published_years(programme, stress, year)
+    == survey_years(programme, year - programme.delay_years)
+
+  count = published_years(programme, stress, year).size
+  first_survey_years(programme, year, year - programme.delay_years, count)
 }
 
 // If the first `count` survey years are those up to some year, they're that year's survey years.

@@ -8,7 +8,7 @@ import ./luck { YearLuck }
 import ./quota_rules { Rule }
 import ./stock { Stock, breeding_weight }
 import ./stresses { Stress }
-import ./surveys { Office, Programme, Survey, figures_of }
+import ./surveys { Office, Programme, Survey, due_year, figures_of }
 import ./true_stock { factor_in, fish_after, has_bred, is_fished, is_weighed }
 
 // All that a trial needs apart from its stress, its rule and its luck.
@@ -54,23 +54,25 @@ pub fn run(fishery: Fishery, stress: Stress, rule: Rule, luck: [YearLuck]) -> Li
 
   // The quota that's fished is the rule's answer to the published surveys and last year's quota.
   claim if succeeds {
-    every at in 0..result.size { follows_rule(fishery, rule, result[..at + 1], luck) }
+    every at in 0..result.size { follows_rule(fishery, stress, rule, result[..at + 1], luck) }
   }
 
   spec programme = fishery.programme
   claim if succeeds {
-    every at in 0..result.size { records_latest_survey(programme, result[..at + 1], luck) }
+    every at in 0..result.size {
+      records_latest_survey(programme, stress, result[..at + 1], luck)
+    }
   }
 
   // The rule is asked once a year, and is shown only surveys whose delay has passed by that year.
   claim if succeeds { Rule.quota.calls.size == luck.size }
   claim before Rule.quota(_, published, _) {
     every survey in published.surveys {
-      survey.year + fishery.programme.delay_years <= Rule.quota.calls.size + 1
+      due_year(fishery.programme, stress, survey.year) <= Rule.quota.calls.size + 1
     }
   }
 
-  var stock = copy fishery.start, office = Office.new(fishery.programme)
+  var stock = copy fishery.start, office = Office.new(fishery.programme, stress)
   var quota = fishery.opening_quota, breeding = stock.breeding_tonnes()
   var years = List<Year>()
   for year_luck in luck {
@@ -80,10 +82,16 @@ pub fn run(fishery: Fishery, stress: Stress, rule: Rule, luck: [YearLuck]) -> Li
     invariant every at, year in years { is_weighed(year, start, stress, years[..at]) }
     invariant every at, year in years { is_fished(year, start, stress, years[..at]) }
     invariant identical(office.programme, programme) and office.year == years.size
-    invariant identical(office.readings, readings_of(programme, years, luck))
+    invariant identical(office.stress, stress)
+    invariant identical(office.readings, readings_of(programme, stress, years, luck))
     invariant identical(quota, quota_after(fishery, years))
-    invariant every at in 0..years.size { follows_rule(fishery, rule, years[..at + 1], luck) }
-    invariant every at in 0..years.size { records_latest_survey(programme, years[..at + 1], luck) }
+    invariant every at in 0..years.size {
+      follows_rule(fishery, stress, rule, years[..at + 1], luck)
+    }
+
+    invariant every at in 0..years.size {
+      records_latest_survey(programme, stress, years[..at + 1], luck)
+    }
 
     breeding_at_start = breeding
     office.start_year(breeding_at_start, year_luck.survey)
@@ -106,10 +114,10 @@ pub fn run(fishery: Fishery, stress: Stress, rule: Rule, luck: [YearLuck]) -> Li
       breeding_at_end: breeding,
     })
 
-    prove identical(office.readings, readings_of(programme, years, luck))
-    prove identical(figures_of(published.surveys), known_figures(programme, years, luck))
-    prove follows_rule(fishery, rule, years, luck)
-    prove records_latest_survey(programme, years, luck)
+    prove identical(office.readings, readings_of(programme, stress, years, luck))
+    prove identical(figures_of(published.surveys), known_figures(programme, stress, years, luck))
+    prove follows_rule(fishery, stress, rule, years, luck)
+    prove records_latest_survey(programme, stress, years, luck)
   }
 
   years
