@@ -36,12 +36,15 @@ data NoSuchTrial { last: Count }
 
 fn read_scenario(options: Options) -> Scenario {
   given = scenario.parse(io.reader_or_stdin(options.file.path()).read_all())
-  Scenario {
+  chosen = Scenario {
     ..given,
     years: options.years else given.years,
     trials: options.trials else given.trials,
     seed: options.seed else given.seed,
   }
+
+  chosen.check_stress_years()
+  chosen
 }
 
 fn run(options: Options) -> Text {

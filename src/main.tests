@@ -1,7 +1,7 @@
 // These tests run the real main on a simulated machine.
 import csv
 import server/scenarios { CommandResult, run_command, start_command }
-import ./samples { calm, calm_with, cod }
+import ./samples { calm, calm_with, cod, with_stresses }
 
 fn with_tool(scene: fn()) {
   scenarios.run(main, autostart: false, files: [("calm.json", calm)], scene)
@@ -426,5 +426,21 @@ test "a reader that goes away ends the tool with 141" with scenarios {
     process = start_command("calm.json")
     process.close_output()
     expect process.wait_for_exit(1m) == 141
+  })
+}
+
+test "a stress has to start by the last year that's run, counting --years" with scenarios {
+  source = with_stresses(calm, `{ "name": "a" }, { "name": "b", "from_year": 4, "to_year": 99 }`)
+  longer = source.replace(`"years": 3`, `"years": 5`)
+  refusal = CommandResult {
+    exit_code: 1,
+    stderr: "quota: stresses[1].from_year: can't be after the last year, which is 3\n",
+  }
+
+  with_tool(() => {
+    expect run_command("-", input: source) == refusal
+    expect run_command("- --trace 1", input: source) == refusal
+    expect run_command("- --years 3", input: longer) == refusal
+    expect run_command("- --years 4", input: source).exit_code == 0
   })
 }

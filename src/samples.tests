@@ -33,3 +33,8 @@ pub fn calm_with(before: Str, after: Str) -> Text {
 
   calm.replace(before, after)
 }
+
+// Adds a list of stresses to a scenario.
+pub fn with_stresses(source: Str, entries: Str) -> Text {
+  source.replace(`"rules":`, `"stresses": [` + entries + `], "rules":`)
+}

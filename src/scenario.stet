@@ -7,6 +7,7 @@ import ./luck { GoodYears, Noise, Odds }
 import ./quota_rules { Rule }
 import ./ranking { Limit }
 import ./stock { Ages, Stock }
+import ./stresses { RecruitsFactor, Stress }
 import ./surveys { Bias, Count, Delay, Programme }
 import ./trial { Fishery }
 
@@ -23,7 +24,11 @@ pub data Scenario {
   danger_tonnes: Amount,
   limit: Limit,
   rules: List<Rule>,
+  stress_tests: List<StressTest>,
 }
+
+// A stress, and the collapse limit that a rule has to stay within under it.
+pub data StressTest { name: Text, stress: Stress, limit: Limit }
 
 data File is Json {
   years: Length = 50,
@@ -36,6 +41,7 @@ data File is Json {
   opening_quota: Amount,
   collapse: Collapse,
   rules: List<Rule>,
+  stresses: List<StressEntry> = [],
 }
 
 data Breeding {
@@ -51,6 +57,17 @@ data Surveying { noise: Noise, bias: Bias = 1.0, delay_years: Delay, every_years
 data Collapse { below: Danger, limit: Limit }
 
 type Danger = share_of_unfished(Share) | tonnes(Amount)
+
+data StressEntry {
+  name: Text,
+  from_year: Count = 1,
+  to_year: Count = Int.max_value(),
+  recruits_times: RecruitsFactor = 1.0,
+  survival_times: Share = 1.0,
+  survey_bias: Bias? = none,
+  extra_delay_years: Delay = 0,
+  limit: Limit? = none,
+}
 
 // `path` says where in the file the mistake is, as in rules[2].name.
 pub data Invalid { path: Text, reason: Text }
@@ -79,15 +96,14 @@ fn as_read(name: Str) -> Text {
   unicode.words(unicode.nfc(visible)).join(" ")
 }
 
-fn check_names(rules: [Rule]) {
-  if rules.is_empty() { fail invalid("rules", "must have at least one rule") }
-
+// `path` is the list that the names are from, and `noun` is the word for one of its entries.
+fn check_names(typed_names: [Text], path: Str, noun: Str) {
   var names = Set<Text>()
-  for at, rule in rules {
-    name = as_read(rule.name)
-    if name.is_empty() { fail invalid("rules[{at}].name", "can't be blank") }
+  for at, typed in typed_names {
+    name = as_read(typed)
+    if name.is_empty() { fail invalid("{path}[{at}].name", "can't be blank") }
     if names.has(name) {
-      fail invalid("rules[{at}].name", "is the name of an earlier rule")
+      fail invalid("{path}[{at}].name", "is the name of an earlier {noun}")
     }
 
     names.add(name)
@@ -115,12 +131,32 @@ fn Danger.in_tonnes(self, unfished: Stock?) -> Amount {
   }
 }
 
+fn File.stress_test(self, at: Int) -> StressTest {
+  entry = @stresses[at]
+  if entry.to_year < entry.from_year {
+    fail invalid("stresses[{at}].to_year", "can't be before from_year")
+  }
+
+  stress = Stress {
+    from_year: entry.from_year,
+    to_year: entry.to_year,
+    recruits_times: entry.recruits_times,
+    survival_times: entry.survival_times,
+    survey_bias: entry.survey_bias,
+    extra_delay_years: entry.extra_delay_years,
+  }
+
+  StressTest { name: entry.name, stress, limit: entry.limit else @collapse.limit }
+}
+
 pub fn parse(source: [u8]) -> Scenario {
   file = json.decode_strict<File>(source, accepts_non_finite: false) catch e {
     fail invalid(e.path, "{e.reason}")
   }
 
-  check_names(file.rules)
+  if file.rules.is_empty() { fail invalid("rules", "must have at least one rule") }
+  check_names(file.rules.map(rule => rule.name), "rules", "rule")
+  check_names(file.stresses.map(entry => entry.name), "stresses", "stress")
   oldest = file.ages.size - 1
   if file.ages[oldest].survival == 1.0 {
     fail invalid("ages[{oldest}].survival", "must be below 1, or the oldest fish would never die")
@@ -151,5 +187,13 @@ pub fn parse(source: [u8]) -> Scenario {
     danger_tonnes: file.collapse.below.in_tonnes(unfished),
     limit: file.collapse.limit,
     rules: file.rules,
+    stress_tests: List.filled_by(file.stresses.size, at => file.stress_test(at)),
+  }
+}
+
+// This isn't part of `parse`, since the command line may still change the number of years.
+pub fn Scenario.check_stress_years(self) {
+  if @stress_tests.find_where(each => each.stress.from_year > @years) is some(at) {
+    fail invalid("stresses[{at}].from_year", "can't be after the last year, which is {@years}")
   }
 }

@@ -1,7 +1,8 @@
 import ./amounts { TooLarge }
 import ./breeding { Shape }
-import ./quota_rules { Fixed, Ramp }
-import ./samples { calm, calm_with, cod }
+import ./quota_rules { Ramp }
+import ./samples { calm, calm_with, cod, with_stresses }
+import ./stresses { unstressed }
 
 fn mistake_in(source: Str) -> Text {
   _ = parse(source) catch Invalid(e) { return "{e.path}: {e.reason}" }
@@ -189,8 +190,7 @@ test "a name is blank or repeated if it would be printed that way" {
 }
 
 fn are_accepted(names: [Text]) -> Bool {
-  rules = names.map(name => Rule { name, method: :fixed(Fixed { tonnes: 1.0 }) })
-  check_names(rules) catch _ { return false }
+  check_names(names, "rules", "rule") catch _ { return false }
   true
 }
 
@@ -273,4 +273,71 @@ test "there has to be a rule" {
 
 test "an unfished stock that no float can hold is refused" {
   expect parse(calm_with(`"max_recruits": 80`, `"max_recruits": 1e308`)) fails TooLarge {}
+}
+
+const storm = `
+  { "name": "Storm", "from_year": 2, "to_year": 7, "recruits_times": 1.5, "survival_times": 0.5,
+    "survey_bias": 1.25, "extra_delay_years": 3, "limit": 0.75 }
+  `
+
+test "each setting of a stress goes where it belongs, or has its default" {
+  stress = Stress {
+    from_year: 2,
+    to_year: 7,
+    recruits_times: 1.5,
+    survival_times: 0.5,
+    survey_bias: 1.25,
+    extra_delay_years: 3,
+  }
+
+  expect parse(with_stresses(calm, storm + `, { "name": "Plain" }`)).stress_tests == [
+    StressTest { name: "Storm", stress, limit: 0.75 },
+    StressTest { name: "Plain", stress: unstressed, limit: 0.25 },
+  ]
+}
+
+test "a stress doesn't move the start, the unfished level, the danger level or anything else" {
+  source = with_stresses(cod.utf8() else panic("the example is text"), each("", storm))
+  expect Scenario { ..parse(source), stress_tests: [] } == parse(cod)
+}
+
+// Returns the mistake in a second stress that has these settings.
+fn stress_mistake(settings: Str) -> Text {
+  mistake_in(with_stresses(calm, storm + `, { "name": "Other", ` + settings + `}`))
+}
+
+test stress_mistake {
+  `"from_year": 0`               => "stresses[1].from_year: must be 1 or more"
+  `"to_year": 0`                 => "stresses[1].to_year: must be 1 or more"
+  `"from_year": 3, "to_year": 2` => "stresses[1].to_year: can't be before from_year"
+  `"from_year": 3, "to_year": 3` => "none"
+  `"recruits_times": -0.01`      => "stresses[1].recruits_times: must be from 0 to 2"
+  `"recruits_times": 0`          => "none"
+  `"recruits_times": 2`          => "none"
+  `"recruits_times": 2.01`       => "stresses[1].recruits_times: must be from 0 to 2"
+  `"survival_times": -0.01`      => "stresses[1].survival_times: must be from 0 to 1"
+  `"survival_times": 0`          => "none"
+  `"survival_times": 1`          => "none"
+  `"survival_times": 1.01`       => "stresses[1].survival_times: must be from 0 to 1"
+  `"survey_bias": 0`             => "stresses[1].survey_bias: must be more than 0"
+  `"survey_bias": 10`            => "none"
+  `"survey_bias": 10.01`         => "stresses[1].survey_bias: can't be more than 10. Write 110% as 1.1"
+  `"extra_delay_years": -1`      => "stresses[1].extra_delay_years: must be 0 or more"
+  `"extra_delay_years": 0`       => "none"
+  `"extra_delay_years": 1.5`     => "stresses[1].extra_delay_years: must be a whole number"
+  `"limit": 1.01`                => "stresses[1].limit: must be from 0 to 1"
+}
+
+expect stress_mistake(`"limit": 0.2999999999`).starts_with("stresses[1].limit: ")
+expect stress_mistake(`"bias": 2`).starts_with("stresses[1].bias: ")
+
+test "a stress needs a name that no other stress has" {
+  (entry, expected) = each(
+    (`{}`, "stresses[1].name: is needed"),
+    (`{ "name": " \u200B" }`, "stresses[1].name: can't be blank"),
+    (`{ "name": "Storm\u00A0" }`, "stresses[1].name: is the name of an earlier stress"),
+    (`{ "name": "storm" }`, "none"),
+    (`{ "name": "greedy" }`, "none"),
+  )
+  expect mistake_in(with_stresses(calm, "{storm}, {entry}")) == expected
 }
