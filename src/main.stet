@@ -1,10 +1,11 @@
-// quota SCENARIO [--years N] [--trials N] [--seed N] [--trace N]
+// quota SCENARIO [--years N] [--trials N] [--seed N] [--trace N [--stress NAME]]
 import cli
 import io
 import system
 import ./amounts { TooLarge }
 import ./report
 import ./scenario { Invalid, Length, Scenario }
+import ./stresses { Stress, unstressed }
 import ./study
 import ./surveys { Count }
 import ./trace_csv
@@ -28,11 +29,15 @@ data Options {
   trials: Length?,       // number of trials, in place of the scenario's
   seed: Int?,            // random seed, in place of the scenario's
   trial: Count?,         // print trial N year by year as CSV, in place of the comparison
+  stress: Text?,         // with --trace, print that trial under the stress of this name
+} where stress is none or trial is not none, "--stress needs --trace"
+
+Options is cli.Cli {
+  file as "SCENARIO", trial as "--trace", stress as "--stress NAME"
 }
 
-Options is cli.Cli { file as "SCENARIO", trial as "--trace" }
-
 data NoSuchTrial { last: Count }
+data NoSuchStress {}
 
 fn read_scenario(options: Options) -> Scenario {
   given = scenario.parse(io.reader_or_stdin(options.file.path()).read_all())
@@ -47,12 +52,17 @@ fn read_scenario(options: Options) -> Scenario {
   chosen
 }
 
+fn stress_to_trace(given: Scenario, options: Options) -> Stress {
+  name = options.stress else return unstressed
+  given.stress_named(name) else fail NoSuchStress {}
+}
+
 fn run(options: Options) -> Text {
   given = read_scenario(options)
   number = options.trial else return report.comparison(given, study.compare(given))
   if number > given.trials { fail NoSuchTrial { last: given.trials } }
 
-  trace_csv.trial_by_year(given, number)
+  trace_csv.trial_by_year(given, stress_to_trace(given, options), number)
 }
 
 // Prints the message on standard error, with any control characters escaped, and returns the code.
@@ -68,6 +78,7 @@ fn main() -> u8 {
         report_error(1, if e.path.is_empty() { e.reason } else { "{e.path}: {e.reason}" })
       TooLarge(_) => report_error(1, "the scenario's numbers grow too large to calculate with")
       NoSuchTrial(e) => report_error(2, "--trace must be a trial from 1 to {e.last}")
+      NoSuchStress(_) => report_error(2, "--stress must name one of the scenario's stresses")
       io.Error(e) => report_error(2, "{e}")
     }
   }

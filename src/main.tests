@@ -444,3 +444,90 @@ test "a stress has to start by the last year that's run, counting --years" with 
     expect run_command("- --years 4", input: source).exit_code == 0
   })
 }
+
+const quarter = `{ "name": "Quarter", "method": { "type": "proportional", "rate": 0.25 } }`
+
+// A stock of one age that starts at its unfished level, and some stresses.
+fn stressed_stock(rules: Str, stresses: Str, quota: Int = 0) -> Text {
+  with_stresses(one_age(rules, fish: 2048, recruits: 1024, quota: quota), stresses)
+}
+
+test "--stress traces a trial under that stress alone" with scenarios {
+  stresses = `
+    { "name": "Other", "survey_bias": 10 },
+    { "name": "Heatwave", "from_year": 2, "to_year": 3,
+      "recruits_times": 0.25, "survival_times": 0.5 }
+    `
+  expected = """
+    rule,year,breeding_tonnes,survey_year,survey_tonnes,quota_tonnes,catch_tonnes,recruits,end_breeding_tonnes
+    Quarter,1,2048,1,2048,512,512,1024,1792
+    Quarter,2,1792,2,1792,448,448,256,592
+    Quarter,3,592,3,592,148,148,256,367
+    Quarter,4,367,4,367,91.75,91.75,1024,1161.625
+
+    """
+  source = stressed_stock(quarter, stresses)
+  with_tool(() => {
+    expect run_command("- --years 4 --trace 1 --stress Heatwave", input: source)
+      == CommandResult { stdout: expected }
+  })
+}
+
+test "--trace alone is unstressed" with scenarios {
+  source = with_stresses(calm, `{ "name": "Barren", "recruits_times": 0 }`)
+  with_tool(() => {
+    expect run_command("- --years 2 --trace 4", input: source)
+      == CommandResult { stdout: calm_trace }
+  })
+}
+
+test "a survey keeps its stress's bias when it's published after the stress" with scenarios {
+  stress = `{ "name": "Reads high", "from_year": 2, "to_year": 2, "survey_bias": 2 }`
+  source = stressed_stock(quarter, stress, quota: 256)
+    .replace(`"delay_years": 0`, `"delay_years": 1, "bias": 0.5`)
+  with_tool(() => {
+    rows = traced_rows("- --years 4 --trace 1 --stress 'Reads high'", source)
+    expect rows.map(row => row.join(",")) == [
+      "Quarter,1,2048,,,256,256,1024,1920",
+      "Quarter,2,1920,1,1024,256,256,1024,1856",
+      "Quarter,3,1856,2,3840,960,960,1024,1472",
+      "Quarter,4,1472,3,928,232,232,1024,1644",
+    ]
+  })
+}
+
+test "a rule averages the latest of the surveys that come out together" with scenarios {
+  rule = quarter.replace(`"method"`, `"average_of": 2, "method"`)
+  stress = `{ "name": "Late", "from_year": 2, "to_year": 2, "extra_delay_years": 2 }`
+  with_tool(() => {
+    rows = traced_rows("- --years 5 --trace 1 --stress Late", stressed_stock(rule, stress))
+    expect rows.map(row => row.join(",")) == [
+      "Quarter,1,2048,1,2048,512,512,1024,1792",
+      "Quarter,2,1792,1,2048,512,512,1024,1664",
+      "Quarter,3,1664,1,2048,512,512,1024,1600",
+      "Quarter,4,1600,4,1600,408,408,1024,1620",
+      "Quarter,5,1620,5,1620,402.5,402.5,1024,1632.75",
+    ]
+  })
+}
+
+test "--stress finds a name as it reads" with scenarios {
+  source = stressed_stock(quarter, `{ "name": " El\u00A0Nin\u0303o", "recruits_times": 0.5 }`)
+  with_tool(() => {
+    expect column(traced_rows("- --trace 1 --stress 'El Ni\u{F1}o'", source), 7) == [512.0]
+  })
+}
+
+test "--stress needs --trace, and the name of a stress" with scenarios {
+  source = stressed_stock(quarter, `{ "name": "Shift", "from_year": 4, "recruits_times": 0.5 }`)
+  with_tool(() => {
+    expect run_command("- --years 5 --trace 1 --stress Storm", input: source) == CommandResult {
+      exit_code: 2,
+      stderr: "quota: --stress must name one of the scenario's stresses\n",
+    }
+
+    refusal = run_command("- --years 5 --stress Shift", input: source)
+    expect (refusal.exit_code, refusal.stdout) == (2, "")
+    expect refusal.stderr.contains("--stress needs --trace")
+  })
+}

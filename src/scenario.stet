@@ -197,3 +197,8 @@ pub fn Scenario.check_stress_years(self) {
     fail invalid("stresses[{at}].from_year", "can't be after the last year, which is {@years}")
   }
 }
+
+pub fn Scenario.stress_named(self, name: Str) -> Stress? {
+  wanted = as_read(name)
+  @stress_tests.first_where(each => as_read(each.name) == wanted)?.stress
+}

@@ -2,7 +2,7 @@
 import csv
 import ./amounts { Amount }
 import ./scenario { Scenario }
-import ./stresses { unstressed }
+import ./stresses { Stress }
 import ./study
 
 data Row {
@@ -19,11 +19,11 @@ data Row {
 
 Row is csv.Csv
 
-pub fn trial_by_year(scenario: Scenario, number: Int) -> Text {
+pub fn trial_by_year(scenario: Scenario, stress: Stress, number: Int) -> Text {
   var writer = csv.Writer.for_people(',', line_ending: :lf)
   writer.write_header<Row>()
   for rule in scenario.rules {
-    for at, year in study.history(scenario, unstressed, rule, number) {
+    for at, year in study.history(scenario, stress, rule, number) {
       row = Row {
         rule: rule.name,
         year: at + 1,
