@@ -531,3 +531,21 @@ test "--stress needs --trace, and the name of a stress" with scenarios {
     expect refusal.stderr.contains("--stress needs --trace")
   })
 }
+
+test "a rule that's above only a stress's limit is excluded under its own heading" with scenarios {
+  source = with_stresses(calm, `{ "name": "Reads high", "survey_bias": 2 }`)
+  expected = """
+    Rank  Rule    Average catch (t)  Poor trial (t)  Swing  Quota caught  Collapses
+       1  modest               10.0            10.0   0.0%        100.0%          0
+
+    Excluded, for collapsing too often:
+       -  greedy               53.3            53.3  37.5%         53.3%          4
+
+    Excluded, for collapsing too often under a stress:
+       -  half                 30.7            30.7  45.7%        100.0%          0
+
+    """
+  with_tool(() => {
+    expect run_command("-", input: source).stdout.contains(expected)
+  })
+}

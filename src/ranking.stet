@@ -6,9 +6,17 @@ pub type Limit = Decimal(9) where 0 <= it <= 1, "must be from 0 to 1"
 
 const limit_scale = 1_000_000_000
 
+// A rule's score under a stress, and that stress's limit.
+pub data StressScore { score: Score, limit: Limit }
+
+// All of one rule's scores. The stressed ones are in the order of the scenario's stresses.
+pub data Scorecard { unstressed: Score, stressed: List<StressScore> }
+
+// The excluded rules of each kind are in the order that they were given.
 pub data Ranking {
-  ranked: List<Score>,    // the best is first
-  excluded: List<Score>,  // in the order that they were given
+  ranked: List<Scorecard>,    // the best is first
+  excluded: List<Scorecard>,  // above the unstressed limit
+  fragile: List<Scorecard>,   // excluded too, but only for being above a stress's limit
 }
 
 pub fn allowed_collapses(limit: Limit, trials: Size) -> Int {
@@ -22,6 +30,21 @@ pub spec fn is_above(score: Score, limit: Limit) -> Bool {
   score.collapses * 1_000_000_000 > limit.units * score.trials
 }
 
+pub fn is_within(score: Score, limit: Limit) -> Bool {
+  claim result == not is_above(score, limit)
+
+  score.collapses <= allowed_collapses(limit, score.trials)
+}
+
+pub spec fn is_safe(card: Scorecard, limit: Limit) -> Bool {
+  not is_above(card.unstressed, limit)
+    and every each in card.stressed { not is_above(each.score, each.limit) }
+}
+
+pub spec fn is_fragile(card: Scorecard, limit: Limit) -> Bool {
+  not is_above(card.unstressed, limit) and not is_safe(card, limit)
+}
+
 // A tie in catch goes to fewer collapses, and then to the smaller swing.
 pub spec fn beats(one: Score, other: Score) -> Bool {
   if one.average_catch != other.average_catch { return one.average_catch > other.average_catch }
@@ -30,24 +53,27 @@ pub spec fn beats(one: Score, other: Score) -> Bool {
   one.swing < other.swing
 }
 
-pub spec fn is_best_first(ranked: [Score]) -> Bool {
+pub spec fn is_best_first(ranked: [Scorecard]) -> Bool {
   every later in 0..ranked.size {
-    every earlier in 0..later { not beats(ranked[later], ranked[earlier]) }
+    every earlier in 0..later {
+      not beats(ranked[later].unstressed, ranked[earlier].unstressed)
+    }
   }
 }
 
-pub fn rank(scores: [Score], limit: Limit) -> Ranking {
-  claim every score in result.ranked { not is_above(score, limit) }
-  claim every score in result.excluded { is_above(score, limit) }
-  claim is_permutation(result.ranked + result.excluded, scores)
+pub fn rank(cards: [Scorecard], limit: Limit) -> Ranking {
+  claim every card in result.ranked { is_safe(card, limit) }
+  claim every card in result.excluded { is_above(card.unstressed, limit) }
+  claim every card in result.fragile { is_fragile(card, limit) }
+  claim is_permutation(result.ranked + result.excluded + result.fragile, cards)
 
   // With a limit of zero, no rule that ever collapsed is recommended.
   claim if limit == 0 {
-    every score in result.ranked { score.collapses == 0 }
+    every card in result.ranked { card.unstressed.collapses == 0 }
   }
 
   claim every at in 1..result.ranked.size {
-    result.ranked[at - 1].average_catch >= result.ranked[at].average_catch
+    result.ranked[at - 1].unstressed.average_catch >= result.ranked[at].unstressed.average_catch
   }
 
   claim is_best_first(result.ranked)
@@ -55,31 +81,38 @@ pub fn rank(scores: [Score], limit: Limit) -> Ranking {
   // Scores that tie in every way stay in the order that they were given, as do the excluded ones.
   claim keeps_ties(
     result.ranked,
-    scores.filter(score => not is_above(score, limit)),
-    (a, b) => beats(a, b),
+    cards.filter(card => is_safe(card, limit)),
+    (a, b) => beats(a.unstressed, b.unstressed),
   )
-  claim identical(result.excluded, scores.filter(score => is_above(score, limit)))
+  claim identical(result.excluded, cards.filter(card => is_above(card.unstressed, limit)))
+  claim identical(result.fragile, cards.filter(card => is_fragile(card, limit)))
 
-  var ranked = List<Score>(), excluded = List<Score>()
-  for at, score in scores {
-    invariant identical(ranked, scores[..at].filter(each => not is_above(each, limit)))
-    invariant identical(excluded, scores[..at].filter(each => is_above(each, limit)))
+  var ranked = List<Scorecard>(), excluded = List<Scorecard>(), fragile = List<Scorecard>()
+  for at, card in cards {
+    invariant identical(ranked, cards[..at].filter(each => is_safe(each, limit)))
+    invariant identical(excluded, cards[..at].filter(each => is_above(each.unstressed, limit)))
+    invariant identical(fragile, cards[..at].filter(each => is_fragile(each, limit)))
 
-    if score.collapses <= allowed_collapses(limit, score.trials) {
-      ranked.push(score)
+    if not is_within(card.unstressed, limit) {
+      excluded.push(card)
+    } else if card.stressed.all(each => is_within(each.score, each.limit)) {
+      ranked.push(card)
     } else {
-      excluded.push(score)
+      fragile.push(card)
     }
   }
 
   // Taking the split and the sort one at a time keeps the proofs quick.
   spec unsorted = ranked
-  prove is_permutation(unsorted + excluded, scores)
-  prove identical(unsorted, scores.filter(score => not is_above(score, limit)))
-  ranked.sort_by(score => (-score.average_catch, score.collapses, score.swing))
+  prove is_permutation(unsorted + excluded + fragile, cards)
+  prove identical(unsorted, cards.filter(card => is_safe(card, limit)))
+  ranked.sort_by(card => {
+    score = card.unstressed
+    (-score.average_catch, score.collapses, score.swing)
+  })
 
   // The sort only reorders the safe rules, and it's stable.
-  prove is_permutation(ranked + excluded, unsorted + excluded)
-  prove keeps_ties(ranked, unsorted, (a, b) => beats(a, b))
-  Ranking { ranked, excluded }
+  prove is_permutation(ranked + excluded + fragile, unsorted + excluded + fragile)
+  prove keeps_ties(ranked, unsorted, (a, b) => beats(a.unstressed, b.unstressed))
+  Ranking { ranked, excluded, fragile }
 }

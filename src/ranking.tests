@@ -4,10 +4,13 @@ fn score(name: Str, average_catch: Amount, collapses: Size, swing: Amount = 0.0)
   Score { name, average_catch, poor_catch: 0.0, swing, quota_caught: none, collapses, trials: 100 }
 }
 
-// Returns the ranked names, and then the excluded ones after a slash.
+fn names(cards: [Scorecard]) -> Text { cards.map(card => card.unstressed.name).join("") }
+
+// Returns the ranked names, and then the excluded ones after a slash, when there's no stress.
 fn order(scores: [Score], limit: Limit) -> Text {
-  ranking = rank(scores, limit)
-  [ranking.ranked, ranking.excluded].map(part => part.map(score => score.name).join("")).join("/")
+  ranking = rank(scores.map(score => Scorecard { unstressed: score, stressed: [] }), limit)
+  expect ranking.fragile.is_empty()
+  "{names(ranking.ranked)}/{names(ranking.excluded)}"
 }
 
 test allowed_collapses {
@@ -38,4 +41,29 @@ test "ties go to fewer collapses, then the smaller swing, then the earlier rule"
     score("d", 5.0, 1, swing: 0.25),
   ]
   expect order(scores, 0.05) == "cdba/"
+}
+
+// The two stresses allow 10 and 2 collapses. A rule that catches more catches less under them.
+fn stressed_card(name: Str, average_catch: Amount, collapses: (Size, Size, Size)) -> Scorecard {
+  Scorecard {
+    unstressed: score(name, average_catch, collapses.0),
+    stressed: [
+      StressScore { score: score(name, 100.0 - average_catch, collapses.1), limit: 0.1 },
+      StressScore { score: score(name, 100.0 - average_catch, collapses.2), limit: 0.02 },
+    ],
+  }
+}
+
+test "a rule has to be within every limit, and is ranked by its unstressed catch" {
+  cards = [
+    stressed_card("a", 10.0, (5, 10, 2)),
+    stressed_card("b", 20.0, (0, 0, 3)),
+    stressed_card("c", 30.0, (6, 0, 0)),
+    stressed_card("d", 40.0, (0, 11, 0)),
+    stressed_card("e", 50.0, (6, 11, 3)),
+    stressed_card("f", 60.0, (0, 0, 0)),
+  ]
+  ranking = rank(cards, 0.05)
+  expect [names(ranking.ranked), names(ranking.excluded), names(ranking.fragile)]
+    == ["fa", "ce", "bd"]
 }

@@ -66,16 +66,24 @@ fn row(rank: Str, score: Score) -> List<Text> {
 
 pub fn comparison(scenario: Scenario, results: Ranking) -> Text {
   var rows: List<List<Text>> = [columns]
-  for at, score in results.ranked { rows.push(row("{at + 1}", score)) }
-  for score in results.excluded { rows.push(row("-", score)) }
+  for at, card in results.ranked { rows.push(row("{at + 1}", card.unstressed)) }
+  for card in results.excluded + results.fragile { rows.push(row("-", card.unstressed)) }
 
-  // The two groups are laid out as one table, so that their columns line up.
+  // The three groups are laid out as one table, so that their columns line up.
   table_text = unicode.format_table(rows, alignments)
+  first_excluded = 1 + results.ranked.size
+  first_fragile = first_excluded + results.excluded.size
   var lines = introduction(scenario)
   lines.push("")
   if results.ranked.is_empty() { lines.push("No rule stays within the collapse limit.\n") }
   for at, line in table_text.lines() {
-    if at == 1 + results.ranked.size { lines.push("\nExcluded, for collapsing too often:") }
+    // An empty group starts where the next one does, and has no heading.
+    if at == first_fragile {
+      lines.push("\nExcluded, for collapsing too often under a stress:")
+    } else if at == first_excluded {
+      lines.push("\nExcluded, for collapsing too often:")
+    }
+
     lines.push(line)
   }
 

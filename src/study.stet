@@ -1,8 +1,10 @@
-// Runs every rule through every trial, and compares them.
+// Runs every rule through every trial, unstressed and under each stress, and compares them.
 import parallel
 import ./luck
 import ./quota_rules { Rule }
-import ./ranking { Ranking, beats, is_above, is_best_first }
+import ./ranking {
+  Ranking, Scorecard, StressScore, beats, is_above, is_best_first, is_fragile, is_safe,
+}
 import ./scenario { Scenario }
 import ./scores { Outcome, Score }
 import ./stock { breeding_weight }
@@ -116,48 +118,93 @@ fn score(scenario: Scenario, stress: Stress, rule: Rule) -> Score {
   Score.of(rule.name, outcomes)
 }
 
+fn scorecard(scenario: Scenario, rule: Rule) -> Scorecard {
+  claim if succeeds {
+    identical(result.unstressed, score(scenario, unstressed, rule))
+  }
+
+  // Each stress is run by itself, and its score is paired with its own limit.
+  claim if succeeds { result.stressed.size == scenario.stress_tests.size }
+  claim if succeeds {
+    every at, each in scenario.stress_tests {
+      identical(result.stressed[at].score, score(scenario, each.stress, rule))
+        and result.stressed[at].limit == each.limit
+    }
+  }
+
+  Scorecard {
+    unstressed: score(scenario, unstressed, rule),
+    stressed: scenario.stress_tests.map(each => StressScore {
+      score: score(scenario, each.stress, rule),
+      limit: each.limit,
+    }),
+  }
+}
+
+// The share of trials that collapsed under some stress is above that stress's limit.
+spec fn fails_a_stress(scenario: Scenario, card: Scorecard) -> Bool {
+  card.stressed.size != scenario.stress_tests.size or any at, each in scenario.stress_tests {
+    card.stressed[at].score.collapses * 1_000_000_000 > each.limit.units * scenario.trials
+  }
+}
+
 pub fn compare(scenario: Scenario) -> Ranking {
-  // Each rule's own score is there exactly once, and nothing else is.
-  spec own = scenario.rules.map(rule => score(scenario, unstressed, rule))
-  claim if succeeds { is_permutation(result.ranked + result.excluded, own) }
+  // Each rule's own scorecard is there exactly once, and nothing else is.
+  spec own = scenario.rules.map(rule => scorecard(scenario, rule))
+  claim if succeeds {
+    is_permutation(result.ranked + result.excluded + result.fragile, own)
+  }
+
   claim if succeeds { is_best_first(result.ranked) }
 
   // Rules that tie in every way are in the scenario's order, and so are the excluded ones.
-  spec safe = own.filter(score => not is_above(score, scenario.limit))
-  claim if succeeds { keeps_ties(result.ranked, safe, (a, b) => beats(a, b)) }
+  spec safe = own.filter(card => is_safe(card, scenario.limit))
   claim if succeeds {
-    identical(result.excluded, own.filter(score => is_above(score, scenario.limit)))
+    keeps_ties(result.ranked, safe, (a, b) => beats(a.unstressed, b.unstressed))
   }
 
   claim if succeeds {
-    result.ranked.size + result.excluded.size == scenario.rules.size
+    identical(result.excluded, own.filter(card => is_above(card.unstressed, scenario.limit)))
   }
 
-  // No rule is ranked if its share of collapsed trials is above the scenario's limit.
   claim if succeeds {
-    every score in result.ranked {
-      score.collapses * 1_000_000_000 <= scenario.limit.units * scenario.trials
+    identical(result.fragile, own.filter(card => is_fragile(card, scenario.limit)))
+  }
+
+  claim if succeeds {
+    result.ranked.size + result.excluded.size + result.fragile.size == scenario.rules.size
+  }
+
+  // No rule is ranked if its share of collapsed trials is above the scenario's limit or a stress's.
+  spec most = scenario.limit.units * scenario.trials
+  claim if succeeds {
+    every card in result.ranked {
+      card.unstressed.collapses * 1_000_000_000 <= most and not fails_a_stress(scenario, card)
     }
   }
 
-  // No other rule is excluded.
+  // No other rule is excluded, and each is excluded for the reason that's given.
   claim if succeeds {
-    every score in result.excluded {
-      score.collapses * 1_000_000_000 > scenario.limit.units * scenario.trials
+    every card in result.excluded { card.unstressed.collapses * 1_000_000_000 > most }
+  }
+
+  claim if succeeds {
+    every card in result.fragile {
+      card.unstressed.collapses * 1_000_000_000 <= most and fails_a_stress(scenario, card)
     }
   }
 
-  ranking.rank(scenario.rules.map(rule => score(scenario, unstressed, rule)), scenario.limit)
+  ranking.rank(scenario.rules.map(rule => scorecard(scenario, rule)), scenario.limit)
 }
 
-// The comparison is fair: a rule's score is the same whichever other rules are listed.
-pub proof fn other_rules_make_no_difference(
+// The comparison is fair: a rule's score is the same whichever other rules or stresses are listed.
+pub proof fn other_entries_make_no_difference(
   one: Scenario,
   other: Scenario,
   stress: Stress,
   rule: Rule,
 ) {
-  require identical(other, Scenario { ..one, rules: other.rules })
+  require identical(other, Scenario { ..one, rules: other.rules, stress_tests: other.stress_tests })
 
   claim if score(one, stress, rule) returns first and score(other, stress, rule) returns second {
     identical(first, second)

@@ -2,23 +2,36 @@ import ./breeding { Shape }
 import ./model
 import ./report
 import ./samples { calm, cod }
-import ./scenario { Invalid, parse }
+import ./scenario { Invalid, StressTest, parse }
 
 fn short_cod(seed: Int) -> Scenario { Scenario { ..parse(cod), years: 12, trials: 6, seed } }
 
-fn scores_by_name(scenario: Scenario) -> List<Score> {
+fn scores_by_name(scenario: Scenario) -> List<Scorecard> {
   ranking = compare(scenario)
-  (ranking.ranked + ranking.excluded).sorted_by(score => score.name[..])
+  (ranking.ranked + ranking.excluded + ranking.fragile).sorted_by(card => card.unstressed.name[..])
 }
+
+fn summary(score: Score) -> (Text, F64, Int) {
+  (score.name, score.average_catch.round(), score.collapses)
+}
+
+const doubts: List<StressTest> = [
+  StressTest { name: "High", stress: Stress { survey_bias: 2.0 }, limit: 0 },
+  StressTest { name: "Late", stress: Stress { to_year: 4, extra_delay_years: 3 }, limit: 0.5 },
+  StressTest {
+    name: "Lean",
+    stress: Stress { recruits_times: 0.5, survival_times: 0.9 },
+    limit: 0,
+  },
+]
 
 test "the calm scenario, worked out by hand" {
   ranking = compare(parse(calm))
 
   // "half" lands 16, 40 and 36 tonnes, and "greedy" lands 80, 40 and 40.
-  expect ranking.ranked.map(score => (score.name, score.average_catch.round(), score.collapses))
+  expect ranking.ranked.map(card => summary(card.unstressed))
     == [("half", 31.0, 0), ("modest", 10.0, 0)]
-  expect ranking.excluded.map(score => (score.name, score.average_catch.round(), score.collapses))
-    == [("greedy", 53.0, 4)]
+  expect ranking.excluded.map(card => summary(card.unstressed)) == [("greedy", 53.0, 4)]
 }
 
 test "a seed repeats its results, and another seed doesn't" {
@@ -27,7 +40,8 @@ test "a seed repeats its results, and another seed doesn't" {
 }
 
 test "a rule's score doesn't depend on the other rules, or on their order" {
-  scenario = short_cod(each(1, -1, Int.max_value()))
+  var scenario = short_cod(each(1, -1, Int.max_value()))
+  if each(false, true) { scenario.stress_tests = doubts }
   together = scores_by_name(scenario)
   expect scores_by_name(Scenario { ..scenario, rules: scenario.rules.reversed() }) == together
   for rule in scenario.rules {
@@ -35,9 +49,16 @@ test "a rule's score doesn't depend on the other rules, or on their order" {
   }
 }
 
+test "nor does it depend on the other stresses" {
+  scenario = Scenario { ..short_cod(2), stress_tests: doubts }
+  at = each(0..doubts.size)
+  expect scores_by_name(Scenario { ..scenario, stress_tests: [doubts[at]] })
+    == scores_by_name(scenario).map(card => Scorecard { ..card, stressed: [card.stressed[at]] })
+}
+
 // Returns each year's recruits as a multiple of the curve's, and each survey as one of the truth.
-fn luck_met(scenario: Scenario, rule: Rule, number: Int) -> List<F64> {
-  years = history(scenario, unstressed, rule, number)
+fn luck_met(scenario: Scenario, stress: Stress, rule: Rule, number: Int) -> List<F64> {
+  years = history(scenario, stress, rule, number)
   var factors = List<F64>()
   for year in years {
     factors.push(year.recruits / scenario.fishery.curve.recruits(year.breeding_at_start))
@@ -51,11 +72,18 @@ fn luck_met(scenario: Scenario, rule: Rule, number: Int) -> List<F64> {
 
 test "every rule meets the same luck in a trial, and the next trial's is different" {
   scenario = short_cod(3)
-  first = luck_met(scenario, scenario.rules[0], 1)
+  first = luck_met(scenario, unstressed, scenario.rules[0], 1)
   for rule in scenario.rules {
-    expect luck_met(scenario, rule, 1) == first
-    expect luck_met(scenario, rule, 2) != first
+    expect luck_met(scenario, unstressed, rule, 1) == first
+    expect luck_met(scenario, unstressed, rule, 2) != first
   }
+}
+
+test "a trial keeps its luck under a stress" {
+  scenario = short_cod(3)
+  rule = scenario.rules[2]
+  expect luck_met(scenario, Stress { survival_times: 0.9 }, rule, 1)
+    == luck_met(scenario, unstressed, rule, 1)
 }
 
 type Few = Int where 0 <= it <= 4
