@@ -549,3 +549,98 @@ test "a rule that's above only a stress's limit is excluded under its own headin
     expect run_command("-", input: source).stdout.contains(expected)
   })
 }
+
+test "the report has a table for each stress, in the main table's order" with scenarios {
+  rules = `
+    { "name": "Fixed 900", "method": { "type": "fixed", "tonnes": 900 } },
+    { "name": "Quarter", "method": { "type": "proportional", "rate": 0.25 } },
+    { "name": "Fixed 2000", "method": { "type": "fixed", "tonnes": 2000 } },
+    { "name": "Keep 1400", "method": { "type": "escapement", "rate": 1, "reserve": 1400 } },
+    { "name": "Fixed 400", "method": { "type": "fixed", "tonnes": 400 } }
+    `
+  stresses = `
+    { "name": "Poor breeding", "recruits_times": 0.75 },
+    { "name": "Die-off", "survival_times": 0, "from_year": 2, "to_year": 2, "limit": 1 }
+    `
+  source = stressed_stock(rules, stresses)
+    .replace(`"tonnes": 100 }, "limit": 0`, `"tonnes": 1050 }, "limit": 0.25`)
+  expected = """
+    4 trials of 3 years, seed 1
+    Breeding stock: 2,048 t at the start, 2,048 t if unfished
+    Collapse: any year that ends below 1,050 t
+    Limit: at most 1 of 4 trials may collapse
+
+    Rank  Rule        Average catch (t)  Poor trial (t)  Swing  Quota caught  Collapses
+       1  Quarter                   461             461   9.5%        100.0%          0
+       2  Keep 1400                 432             432  37.5%        100.0%          0
+       3  Fixed 400                 400             400   0.0%        100.0%          0
+
+    Excluded, for collapsing too often:
+       -  Fixed 2000              1,357           1,357  36.0%         67.9%          4
+
+    Excluded, for collapsing too often under a stress:
+       -  Fixed 900                 900             900   0.0%        100.0%          0
+
+    Stress: Poor breeding
+    Limit: at most 1 of 4 trials may collapse
+    Safe  Rule        Average catch (t)  Poor trial (t)   Swing  Quota caught  Collapses
+     yes  Quarter                   411             411   21.4%        100.0%          0
+     yes  Keep 1400                 261             261  111.0%        100.0%          0
+     yes  Fixed 400                 400             400    0.0%        100.0%          0
+      no  Fixed 2000              1,187           1,187   51.9%         59.3%          4
+      no  Fixed 900                 900             900    0.0%        100.0%          4
+
+    Stress: Die-off
+    Limit: at most 4 of 4 trials may collapse
+    Safe  Rule        Average catch (t)  Poor trial (t)   Swing  Quota caught  Collapses
+     yes  Quarter                   405             405   31.6%        100.0%          4
+     yes  Keep 1400                 324             324  100.0%        100.0%          4
+     yes  Fixed 400                 400             400    0.0%        100.0%          4
+     yes  Fixed 2000              1,357           1,357   36.0%         67.9%          4
+     yes  Fixed 900                 900             900    0.0%        100.0%          4
+
+    """
+  with_tool(() => {
+    expect run_command("- --years 3 --trials 4", input: source)
+      == CommandResult { stdout: expected }
+  })
+}
+
+test "a stress can exclude every rule, and doesn't lower the danger level" with scenarios {
+  rules = `{ "name": "Closed", "method": { "type": "fixed", "tonnes": 0 } }, ` + quarter
+  source = stressed_stock(rules, `{ "name": "Failed breeding", "recruits_times": 0.25 }`)
+    .replace(`"fish": [2048]`, `"share_of_unfished": 0.5`)
+    .replace(`"tonnes": 100 `, `"share_of_unfished": 0.4 `)
+  expected = """
+    1 trial of 2 years, seed 1
+    Breeding stock: 1,024 t at the start, 2,048 t if unfished
+    Collapse: any year that ends below 819 t
+    Limit: at most 0 of 1 trial may collapse
+
+    No rule stays within the collapse limit.
+
+    Rank  Rule     Average catch (t)  Poor trial (t)  Swing  Quota caught  Collapses
+
+    Excluded, for collapsing too often under a stress:
+       -  Closed                   0               0   0.0%             -          0
+       -  Quarter                304             304  31.6%        100.0%          0
+
+    Stress: Failed breeding
+    Limit: at most 0 of 1 trial may collapse
+    Safe  Rule     Average catch (t)  Poor trial (t)  Swing  Quota caught  Collapses
+      no  Closed                   0               0   0.0%             -          1
+      no  Quarter                208             208  46.2%        100.0%          1
+
+    """
+  with_tool(() => {
+    expect run_command("- --years 2", input: source) == CommandResult { stdout: expected }
+  })
+}
+
+test "a stress's name can't forge a line of the report" with scenarios {
+  source = with_stresses(calm, `{ "name": "a\nb\r\u001B\u202E\u200Ec" }`)
+  with_tool(() => {
+    report = run_command("-", input: source).stdout
+    expect report.contains("\nStress: a\u{FFFD}b\u{FFFD}\u{FFFD}\u{FFFD}c\nLimit: ")
+  })
+}

@@ -1,8 +1,8 @@
 // The comparison, as text for people.
 import unicode { Align }
 import ./amounts { Amount }
-import ./ranking { Ranking }
-import ./scenario { Scenario }
+import ./ranking { Limit, Ranking, StressScore }
+import ./scenario { Scenario, StressTest }
 import ./scores { Score }
 
 // Writes whole tonnes with commas, or three significant digits of an amount that's under 100.
@@ -17,6 +17,11 @@ fn tonnes(amount: Amount) -> Text {
 
 fn percent(share: F64) -> Text { "{(share * 100.0).to_fixed(1)}%" }
 
+fn limit_line(limit: Limit, trials: Size) -> Text {
+  allowed = ranking.allowed_collapses(limit, trials)
+  "Limit: at most {allowed.with_commas()} of {trials.with_noun("trial", "trials")} may collapse"
+}
+
 fn introduction(scenario: Scenario) -> List<Text> {
   start = scenario.fishery.start.breeding_tonnes()
   unfished = match scenario.unfished_tonnes {
@@ -25,13 +30,11 @@ fn introduction(scenario: Scenario) -> List<Text> {
   }
 
   trials = scenario.trials.with_noun("trial", "trials")
-  allowed = ranking.allowed_collapses(scenario.limit, scenario.trials)
-
   var lines: List<Text> = [
     "{trials} of {scenario.years.with_noun("year", "years")}, seed {scenario.seed}",
     "Breeding stock: {tonnes(start)} t at the start, {unfished}",
     "Collapse: any year that ends below {tonnes(scenario.danger_tonnes)} t",
-    "Limit: at most {allowed.with_commas()} of {trials} may collapse",
+    limit_line(scenario.limit, scenario.trials),
   ]
   if start < scenario.danger_tonnes {
     lines.push("The stock starts below that level, so it has only the first year to get above it.")
@@ -40,21 +43,15 @@ fn introduction(scenario: Scenario) -> List<Text> {
   lines
 }
 
-const columns: List<Text> = [
-  "Rank",
-  "Rule",
-  "Average catch (t)",
-  "Poor trial (t)",
-  "Swing",
-  "Quota caught",
-  "Collapses",
-]
+fn headings(verdict: Str) -> List<Text> {
+  [verdict, "Rule", "Average catch (t)", "Poor trial (t)", "Swing", "Quota caught", "Collapses"]
+}
 
 const alignments: List<Align> = [:right, :left, :right, :right, :right, :right, :right]
 
-fn row(rank: Str, score: Score) -> List<Text> {
+fn row(verdict: Str, score: Score) -> List<Text> {
   [
-    rank,
+    verdict,
     score.name,
     tonnes(score.average_catch),
     tonnes(score.poor_catch),
@@ -64,8 +61,19 @@ fn row(rank: Str, score: Score) -> List<Text> {
   ]
 }
 
+fn stress_section(stress_test: StressTest, trials: Size, results: [StressScore]) -> Text {
+  var rows: List<List<Text>> = [headings("Safe")]
+  for each in results {
+    rows.push(row(if ranking.is_within(each.score, each.limit) { "yes" } else { "no" }, each.score))
+  }
+
+  // The title is a table of one cell, so that its name is made as safe to print as a rule's.
+  title = unicode.format_table([["Stress: {stress_test.name}"]], [])
+  "\n{title}{limit_line(stress_test.limit, trials)}\n{unicode.format_table(rows, alignments)}"
+}
+
 pub fn comparison(scenario: Scenario, results: Ranking) -> Text {
-  var rows: List<List<Text>> = [columns]
+  var rows: List<List<Text>> = [headings("Rank")]
   for at, card in results.ranked { rows.push(row("{at + 1}", card.unstressed)) }
   for card in results.excluded + results.fragile { rows.push(row("-", card.unstressed)) }
 
@@ -87,5 +95,11 @@ pub fn comparison(scenario: Scenario, results: Ranking) -> Text {
     lines.push(line)
   }
 
-  lines.join("\n") + "\n"
+  var text = lines.join("\n") + "\n"
+  cards = results.ranked + results.excluded + results.fragile
+  for at, stress_test in scenario.stress_tests {
+    text += stress_section(stress_test, scenario.trials, cards.map(card => card.stressed[at]))
+  }
+
+  text
 }
