@@ -2,7 +2,8 @@
 
 `quota` tests catch-setting rules on a simulated, age-structured fish stock. Good breeding years
 come by chance, and the rules see only noisy, late surveys. It ranks the rules by average catch,
-and excludes those under which the stock collapses more often than you allow.
+and excludes those under which the stock collapses more often than you allow, whether your
+assumptions are right or are wrong in the ways that you list as [stresses](#stresses).
 
     stet build -o tmp/quota
     tmp/quota examples/cod.json
@@ -62,6 +63,7 @@ and weighed in kg, and stocks and quotas are in tonnes. Shares are from 0 to 1.
 | `collapse.below` | The danger level: `{"share_of_unfished": 0.2}` or `{"tonnes": 20000}` | |
 | `collapse.limit` | The greatest share of trials that may collapse | |
 | `rules` | Each has a `name` and a `method`, and may have `average_of`, `max_change` and `allow_rise_tonnes` | |
+| `stresses` | Ways in which these settings might be wrong. See [Stresses](#stresses) | none |
 
 A rule's estimate is the mean of the latest `average_of` published surveys, by default just one.
 
@@ -92,6 +94,69 @@ Each year the stock is surveyed and breeds. Then the fleet catches the quota, or
 it can, from each age in proportion to its catchability. Then natural deaths follow, the survivors
 grow a year older, and the recruits join the youngest age. The breeding stock, which is the weight
 of the mature fish, is then compared with the danger level.
+
+## Stresses
+A rule should stay safe when your assumptions are wrong. List each doubt as a stress, and every rule
+runs through all the trials unstressed, and again under each stress separately. It's ranked only if
+it's within the unstressed limit and every stress's limit.
+[examples/cod_stressed.json](examples/cod_stressed.json) is the first example with two doubts:
+
+```json
+"stresses": [
+  { "name": "Survey reads high", "survey_bias": 1.3, "limit": 0.1 },
+  { "name": "Poorer breeding", "recruits_times": 0.85, "from_year": 10 }
+]
+```
+
+The main table still has the unstressed figures, and they order the ranked rules. A table for each
+stress follows it. This is part of [the report](examples/cod_stressed.txt):
+
+```
+Rank  Rule                   Average catch (t)  Poor trial (t)  Swing  Quota caught  Collapses
+   1  Take 12%                          10,608           8,907  22.7%        100.0%         12
+   2  Keep 70,000 t                      8,603           6,484  55.7%        100.0%         12
+
+Excluded, for collapsing too often:
+   -  Fixed 12,000 t                     8,415           4,023   2.0%         70.1%        717
+   -  Take 25%                          11,090           8,869  27.2%         99.5%        978
+   -  Ramp to 15%, steadied             10,049           8,160  21.4%        100.0%         65
+
+Excluded, for collapsing too often under a stress:
+   -  Fixed 8,000 t                      7,991           8,000   0.0%         99.9%         11
+   -  Ramp to 15%                       10,767           8,756  40.3%        100.0%         49
+
+Stress: Survey reads high
+Limit: at most 100 of 1,000 trials may collapse
+Safe  Rule                   Average catch (t)  Poor trial (t)  Swing  Quota caught  Collapses
+ yes  Take 12%                          11,204           9,383  23.1%        100.0%         50
+ yes  Keep 70,000 t                      9,798           7,585  53.3%        100.0%         64
+  no  Fixed 12,000 t                     8,415           4,023   2.0%         70.1%        717
+  no  Take 25%                          10,156           7,935  29.5%         98.4%      1,000
+  no  Ramp to 15%, steadied             10,698           8,737  20.8%         99.9%        267
+ yes  Fixed 8,000 t                      7,991           8,000   0.0%         99.9%         11
+  no  Ramp to 15%                       11,380           9,346  39.6%        100.0%        237
+```
+
+The old winner, "Ramp to 15%", is out: it collapses in 237 trials if the survey reads high. "Fixed
+8,000 t" ignores the survey, but the next table has it collapse in 154 under poorer breeding, where
+50 may. To see one trial under a stress, name it. `--trace` alone is unstressed.
+
+    tmp/quota examples/cod_stressed.json --trace 3 --stress "Poorer breeding"
+
+| A stress's setting | Meaning | Default |
+|-|-|-|
+| `name` | Its name, which no other stress may have | |
+| `from_year`, `to_year` | Its first and last year, both included. It has to start by the last year that's run, counting `--years`, but may end later | the whole study |
+| `recruits_times` | Multiplies the recruits bred in those years. From 0 to 2 | 1 |
+| `survival_times` | Multiplies every age's survival in those years. From 0 to 1 | 1 |
+| `survey_bias` | Replaces the bias of the surveys taken in those years, whenever they're published | `survey.bias` |
+| `extra_delay_years` | Adds to the delay of the surveys taken in those years. Surveys come out in order, so any that's due sooner waits, and comes out with the late one | 0 |
+| `limit` | The greatest share of trials that may collapse under this stress | `collapse.limit` |
+
+A stress never moves the starting fish, the unfished level or the danger level, and each trial keeps
+its breeding luck and survey errors. So use a stress in place of a second scenario: lowering
+`max_recruits` there would also lower a danger level that's a share of the unfished stock, which can
+make a rule look safer.
 
 ## What's proved, and what's tested
 Proved, for every study that finishes:

@@ -19,12 +19,14 @@ expect_text() {
   grep -qF -- "$2" "$1" || { echo "expected '$2' in $1, but got: $(cat "$1")"; exit 1; }
 }
 
-cp "$project/examples/cod.json" .
+cp "$project/examples/cod.json" "$project/examples/cod_stressed.json" .
 
-# The example's report is the same on every run, however the trials fall on the cores.
+# Each example's report is the same on every run, however the trials fall on the cores.
 for run in 1 2 3; do
   expect_exit 0 "$PROGRAM" cod.json
   diff "$project/examples/cod.txt" out
+  expect_exit 0 "$PROGRAM" cod_stressed.json
+  diff "$project/examples/cod_stressed.txt" out
 done
 
 expect_exit 0 "$PROGRAM" cod.json --trials 200000
@@ -32,6 +34,11 @@ expect_text out 'Limit: at most 10,000 of 200,000 trials may collapse'
 
 expect_exit 0 "$PROGRAM" cod.json --trials 2 --years 200000
 expect_text out '2 trials of 200,000 years'
+
+# One late survey holds up 100,000 others, which then come out together.
+sed 's/"survey_bias": 1.3/"to_year": 1, "extra_delay_years": 100000/' cod_stressed.json > late.json
+expect_exit 0 "$PROGRAM" late.json --trials 2 --years 200000
+expect_text out 'Stress: Poorer breeding'
 
 echo '{}' > empty.json
 expect_exit 1 "$PROGRAM" empty.json
