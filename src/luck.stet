@@ -52,6 +52,7 @@ pub fn draw(odds: Odds, seed: Int, trial: Int, years: Size) -> List<YearLuck> {
   var rng = random.stream(seed, trial)
   var breeding = Series.new(odds.breeding, edit rng), survey = Series.new(odds.survey, edit rng)
   var luck = List<YearLuck>()
+  luck.reserve(years)
   for _ in 0..years {
     good_year = odds.good_years.draw(edit rng)
     luck.push(YearLuck {

@@ -98,6 +98,11 @@ pub spec fn are_dated_rightly(surveys: [Survey], readings: [F64]) -> Bool {
 
 pub fn Office.new(programme: Programme, stress: Stress) -> Office { Office { programme, stress } }
 
+// Makes room for the surveys of this many years.
+pub fn Office.reserve(edit self, years: Size) {
+  @surveys.reserve(years.ceil_div(@programme.every_years))
+}
+
 // Moves on to the next year, makes a survey if it's a survey year, and publishes any that are out.
 // The first year is 1, and it has a survey.
 pub fn Office.start_year(edit self, true_tonnes: Amount, error: Amount) {

@@ -75,6 +75,8 @@ pub fn run(fishery: Fishery, stress: Stress, rule: Rule, luck: [YearLuck]) -> Li
   var stock = copy fishery.start, office = Office.new(fishery.programme, stress)
   var quota = fishery.opening_quota, breeding = stock.breeding_tonnes()
   var years = List<Year>()
+  years.reserve(luck.size)
+  office.reserve(luck.size)
   for year_luck in luck {
     invariant identical(stock.ages, start.ages)
       and identical(stock.fish, fish_after(start, stress, years))
