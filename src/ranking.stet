@@ -114,5 +114,7 @@ pub fn rank(cards: [Scorecard], limit: Limit) -> Ranking {
   // The sort only reorders the safe rules, and it's stable.
   prove is_permutation(ranked + excluded + fragile, unsorted + excluded + fragile)
   prove keeps_ties(ranked, unsorted, (a, b) => beats(a.unstressed, b.unstressed))
+  prove is_best_first(ranked)
+  prove every at in 1..ranked.size { not beats(ranked[at].unstressed, ranked[at - 1].unstressed) }
   Ranking { ranked, excluded, fragile }
 }

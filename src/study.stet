@@ -132,6 +132,11 @@ fn scorecard(scenario: Scenario, rule: Rule) -> Scorecard {
     }
   }
 
+  claim if succeeds {
+    fails_a_stress(scenario, result)
+      == any each in result.stressed { is_above(each.score, each.limit) }
+  }
+
   Scorecard {
     unstressed: score(scenario, unstressed, rule),
     stressed: scenario.stress_tests.map(each => StressScore {
