@@ -104,7 +104,7 @@ pub fn Stock.harvest(edit self, quota: Amount) -> Catch {
   claim identical(@ages, old @ages)
   claim if succeeds { result.tonnes <= quota }
   claim if succeeds {
-    result.tonnes == min(quota, catchable_weight(@ages, old @fish))
+    identical(result.tonnes, min(quota, catchable_weight(@ages, old @fish)))
   }
 
   claim if succeeds {

@@ -53,7 +53,7 @@ pub spec fn is_fished(year: Year, start: Stock, stress: Stress, earlier: [Year])
   ages = start.ages
   fish = fish_after(start, stress, earlier)
   caught = stock.catch_at_age(ages, fish, year.quota)
-  year.landed == min(year.quota, stock.catchable_weight(ages, fish))
+  identical(year.landed, min(year.quota, stock.catchable_weight(ages, fish)))
     and (every at in 0..fish.size { 0.0 <= caught[at] <= fish[at] })
     and if stock.is_lifelike(ages, fish) {
       stock.is_same_weight(year.landed, stock.total_weight(ages, caught))
