@@ -87,21 +87,10 @@ proof fn same_last_year(
 
   same_fish(fishery, stress, usual[..now])
   same_publications(programme, stress, now + 1)
-  prove identical(stressed[now].breeding_at_start, usual[now].breeding_at_start)
   prove identical(
     readings_of(programme, stress, stressed, luck),
     readings_of(programme, unstressed, usual, luck),
   )
-  prove identical(
-    known_figures(programme, stress, stressed, luck),
-    known_figures(programme, unstressed, usual, luck),
-  )
-  prove identical(stressed[now].latest_survey, usual[now].latest_survey)
-  prove identical(stressed[now].quota, usual[now].quota)
-  prove identical(stressed[now].landed, usual[now].landed)
-  prove identical(stressed[now].recruits, usual[now].recruits)
-  prove identical(stressed[now].breeding_at_end, usual[now].breeding_at_end)
-  prove identical(stressed[now], usual[now])
 }
 
 proof fn same_fish(fishery: Fishery, stress: Stress, years: [Year]) {

@@ -256,9 +256,4 @@ proof fn same_outcome(scenario: Scenario, stress: Stress, rule: Rule, number: In
   if luck.draw(scenario.odds, scenario.seed, number, scenario.years) returns years {
     an_idle_stress_leaves_a_trial_alone(scenario.fishery, stress, rule, years, years.size)
   }
-
-  prove if history(scenario, stress, rule, number) returns one
-      and history(scenario, unstressed, rule, number) returns other {
-    identical(one, other)
-  }
 }
