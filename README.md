@@ -159,15 +159,16 @@ its breeding luck and survey errors. So use a stress in place of a second scenar
 make a rule look safer.
 
 ## What's proved, and what's tested
-Proved, for every study that finishes:
+Proved, for every study that finishes, unstressed and under each stress:
 
 **A rule never sees the true stock.**
 - A year's quota is what the rule's method gives for the published surveys and last year's quota,
   or at first the opening quota. That's the quota which is fished.
-- The published surveys are all those whose delay has passed, and no others. Each one's figure is
-  the breeding stock at the start of its own year, times the bias and that year's error.
-- Take two trials with the same rule, opening quota and survey schedule and bias. While their
-  published surveys agree, so do their quotas, however different their true stocks are.
+- A survey is published exactly when its delay has passed, counting any that a stress adds, and so
+  has every earlier survey's. Its figure is the breeding stock at the start of its own year, times
+  that year's bias and error.
+- Take two trials with the same rule, stress, opening quota and survey schedule and bias. While
+  their published surveys agree, so do their quotas, however different their true stocks are.
 
 **A quota stays within its rule's bounds.**
 - For the same rule and the same last quota, a lower estimate never gives a larger quota.
@@ -192,23 +193,34 @@ Proved, for every study that finishes:
 - A rule's collapses are the number of its trials in which the mature fish weighed less than the
   danger level at the end of some year.
 
-**Rules above the collapse limit are excluded.**
-- The comparison has each rule's own score, under its name, exactly once. A rule is ranked if it's
-  within the limit, and excluded if it's above.
-- The ranked rules are in order of average catch, which is the mean of the tonnes landed over all
-  the years and trials. Ties go to fewer collapses, the smaller swing and then the earlier rule.
+**Rules above a collapse limit are excluded.**
+- The comparison has each rule's own scores, under its name, exactly once. A rule is ranked exactly
+  when it's within the unstressed limit and every stress's limit. The others are in the scenario's
+  order, with those that are above only a stress's limit kept apart.
+- The ranked rules are in order of unstressed average catch, which is the mean of the tonnes landed
+  over all the years and trials. Ties go to fewer collapses, the smaller swing and then the earlier
+  rule.
 - The report is only ever given that comparison, for the scenario that it describes.
 
+**A stress changes only what it names.**
+- It multiplies the recruits and the survival of its own years, and of no others. Its trials start
+  from the scenario's fish, and are judged by the scenario's danger level.
+- Before its first year, each trial is exactly as it is unstressed.
+- If its factors are 1, it adds no delay and it keeps the survey's bias, it gives exactly the
+  unstressed figures.
+
 **The comparison is fair.**
-- In a trial, every rule meets the same breeding luck and survey errors. A rule's score is the same
-  whichever other rules are listed. The command uses no clock, and no chance but the seed's.
+- In a trial, every rule meets the same breeding luck and survey errors, whatever the stress. A
+  rule's score is the same whichever other rules or stresses are listed. The command uses no clock,
+  and no chance but the seed's.
 
 The proofs go by the formulas as they're written in the claims, in floating point. They don't show
 that those suit a real stock, and nothing has been compared with another fisheries tool.
 
 Only tested:
-- Reading the scenario and the options, which includes refusing a `rate` or a `cv` that's too high,
-  and that a sound scenario is run and not refused.
+- Reading the scenario and the options, which includes a stress's defaults, finding the stress that
+  `--stress` names, refusing a setting that's out of range, and that a sound scenario is run and not
+  refused.
 - The breeding curves and the unfished stock, and so any start or danger level that's a share of it.
 - That the noise and the good years have the averages, spread and persistence that were asked for.
 - The figures for a poor trial, swing and quota caught.
