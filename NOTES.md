@@ -1,15 +1,17 @@
 # Notes
 
 ## Open questions about the spec
-- **Should a stress that can't have any effect be refused?** One with only a name is run, and so is
-  a `survey_bias` for years that have no survey. Each shows the unstressed figures, so a rule can
-  look safe under a stress that never reached it.
+- **Should `rebuild_years` also excuse a fall before the deadline?** It excuses only a stock that
+  started low and is *still* low. One that starts at or above the danger level, or gets back to it,
+  and then falls below it has collapsed, even before the deadline (rule 3). So a stock that touches
+  the level early and slips back does worse than one that stays low until the deadline.
 
 ## Rules that must always hold
 1. A rule sees only surveys that are already published, and never the true stock.
 2. The catch at any age never exceeds the fish present, and a year's catch never exceeds its quota.
 3. A trial counts as one collapse if the breeding stock ever fell dangerously low, however often it
-   fell and even if it recovered. Otherwise it counts as none.
+   fell and even if it recovered, or if it's still low at the end of year `rebuild_years`. Otherwise
+   it counts as none.
 4. A rule is ranked exactly when it's within the unstressed limit and every stress's limit.
 5. The comparison is fair: every rule meets the same breeding years and the same survey errors,
    stressed or not, and its results don't depend on which other rules or stresses I list.
@@ -23,6 +25,11 @@
     nothing gives exactly the unstressed figures.
 11. A stress never moves the starting fish, the unfished level or the danger level.
 12. The rules above about surveys, quotas, catches and counting collapses hold under each stress.
+13. A depleted stock that's back at the danger level by the deadline, and never drops below it again,
+    hasn't collapsed. The deadline is the same under each stress.
+14. More years to rebuild never give a rule more collapses.
+15. `rebuild_years` changes no survey, quota, catch or trace. The rebuilding years count toward the
+    catch figures like any others.
 
 ## Other rules
 - The collapse limit is a share of the trials. A rule exactly at the limit is ranked.
@@ -30,8 +37,8 @@
   swing, then the earlier rule. Catches are compared before they're rounded for the report.
 - Excluded rules are listed in the scenario's order. A study in which all are excluded exits with 0.
 - The user gives the opening quota. It's never worked out from the stock.
-- A low start is a collapse only if some year ends below the danger level. So a stock that needs two
-  years to recover collapses under every rule, even a closed fishery.
+- `rebuild_years` is accepted for a stock that doesn't start below the danger level, and changes
+  nothing there. It's still a mistake if it's after the last year.
 - A breeding stock exactly at the danger level hasn't collapsed.
 - The danger level makes no allowance for rounding. With no breeding noise and a danger level of the
   whole unfished stock, rounding alone can make a closed fishery collapse.
