@@ -158,6 +158,11 @@ its breeding luck and survey errors. So use a stress in place of a second scenar
 `max_recruits` there would also lower a danger level that's a share of the unfished stock, which can
 make a rule look safer.
 
+**A stress's survey settings do nothing unless a survey is taken in its years.** With `every_years`
+of 3, a `survey_bias` or `extra_delay_years` for years 2 to 3 meets no survey. A stress that can't
+have any effect is still run, and shows the unstressed figures, so a rule can look safe under a
+stress that never reached it.
+
 ## What's proved, and what's tested
 Proved, for every study that finishes, unstressed and under each stress:
 

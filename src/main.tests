@@ -511,6 +511,19 @@ test "a rule averages the latest of the surveys that come out together" with sce
   })
 }
 
+test "a stress that meets no survey is run, and changes nothing" with scenarios {
+  stress = `
+    { "name": "Missed", "from_year": 2, "to_year": 3, "survey_bias": 2, "extra_delay_years": 2 }
+    `
+  source = stressed_stock(quarter, stress)
+    .replace(`"delay_years": 0`, `"delay_years": 0, "every_years": 3`)
+  with_tool(() => {
+    expect run_command("- --years 6", input: source).stdout.contains("\nStress: Missed\n")
+    expect traced_rows("- --years 6 --trace 1 --stress Missed", source)
+      == traced_rows("- --years 6 --trace 1", source)
+  })
+}
+
 test "--stress finds a name as it reads" with scenarios {
   source = stressed_stock(quarter, `{ "name": " El\u00A0Nin\u0303o", "recruits_times": 0.5 }`)
   with_tool(() => {
