@@ -48,7 +48,7 @@ fn read_scenario(options: Options) -> Scenario {
     seed: options.seed else given.seed,
   }
 
-  chosen.check_stress_years()
+  chosen.check_years()
   chosen
 }
 

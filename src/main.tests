@@ -657,3 +657,30 @@ test "a stress's name can't forge a line of the report" with scenarios {
     expect report.contains("\nStress: a\u{FFFD}b\u{FFFD}\u{FFFD}\u{FFFD}c\nLimit: ")
   })
 }
+
+const closed = `{ "name": "Closed", "method": { "type": "fixed", "tonnes": 0 } }`
+
+// Five years of a stock that's 128 t if unfished. Left alone from 16 t, it ends them at 72, 100,
+// 114, 121 and 124.5 t, and its danger level is 100 t.
+fn rebuilding_stock(rules: Str, rebuild_years: Str, fish: Int = 16) -> Text {
+  one_age(rules, fish: fish, recruits: 64, quota: 0)
+    .replace(`"years": 1`, `"years": 5`)
+    .replace(`"limit": 0`, `"limit": 0, "rebuild_years": ` + rebuild_years)
+}
+
+test "rebuild_years is a whole number from 1 to the last year that's run" with scenarios {
+  (rebuild_years, options, reason) = each(
+    ("0", "", "must be 1 or more"),
+    ("-1", "", "must be 1 or more"),
+    ("2.5", "", "must be a whole number"),
+    ("6", "", "can't be after the last year, which is 5"),
+    ("9223372036854775807", "", "can't be after the last year, which is 5"),
+    ("4", "--years 3", "can't be after the last year, which is 3"),
+  )
+  source = rebuilding_stock(closed, rebuild_years, fish: each(16, 128))
+  refusal = CommandResult { exit_code: 1, stderr: "quota: collapse.rebuild_years: {reason}\n" }
+  with_tool(() => {
+    expect run_command("- {options}", input: source) == refusal
+    expect run_command("- {options} --trace 1", input: source) == refusal
+  })
+}

@@ -22,6 +22,7 @@ pub data Scenario {
   odds: Odds,
   unfished_tonnes: Amount?,  // none if the stock dies out even without fishing
   danger_tonnes: Amount,
+  rebuild_years: Count,  // a depleted stock has to be back at that level by this year's end
   limit: Limit,
   rules: List<Rule>,
   stress_tests: List<StressTest>,
@@ -54,7 +55,7 @@ type Start = share_of_unfished(Share) | fish(List<Amount>)
 
 data Surveying { noise: Noise, bias: Bias = 1.0, delay_years: Delay, every_years: Count = 1 }
 
-data Collapse { below: Danger, limit: Limit }
+data Collapse { below: Danger, limit: Limit, rebuild_years: Count = 1 }
 
 type Danger = share_of_unfished(Share) | tonnes(Amount)
 
@@ -185,6 +186,7 @@ pub fn parse(source: [u8]) -> Scenario {
     },
     unfished_tonnes: unfished.map(stock => stock.breeding_tonnes()),
     danger_tonnes: file.collapse.below.in_tonnes(unfished),
+    rebuild_years: file.collapse.rebuild_years,
     limit: file.collapse.limit,
     rules: file.rules,
     stress_tests: List.filled_by(file.stresses.size, at => file.stress_test(at)),
@@ -192,9 +194,11 @@ pub fn parse(source: [u8]) -> Scenario {
 }
 
 // This isn't part of `parse`, since the command line may still change the number of years.
-pub fn Scenario.check_stress_years(self) {
+pub fn Scenario.check_years(self) {
+  too_late = "can't be after the last year, which is {@years}"
+  if @rebuild_years > @years { fail invalid("collapse.rebuild_years", too_late) }
   if @stress_tests.find_where(each => each.stress.from_year > @years) is some(at) {
-    fail invalid("stresses[{at}].from_year", "can't be after the last year, which is {@years}")
+    fail invalid("stresses[{at}].from_year", too_late)
   }
 }
 

@@ -46,6 +46,7 @@ test "settings that are left out have the defaults in README.md" {
   expect scenario.odds.good_years.chance == 0.0
   expect scenario.odds.breeding.persistence == 0.0
   expect scenario.rules[0].allow_rise_tonnes == 0.0
+  expect scenario.rebuild_years == 1
 }
 
 test "the stock starts unfished, at a share of that, or with given numbers" {
@@ -168,6 +169,11 @@ test "a start and a danger level compare as their shares do" (
 test "the collapse limit is read exactly, and refused if it can't be" {
   expect parse(calm_with(`"limit": 0.25`, `"limit": 0.290000001`)).limit.units == 290_000_001
   expect mistake(`"limit": 0.25`, `"limit": 0.2999999999`).starts_with("collapse.limit: ")
+}
+
+test "rebuild_years goes where it belongs, and moves nothing else" {
+  expect parse(calm_with(`"limit": 0.25`, `"limit": 0.25, "rebuild_years": 2`))
+    == Scenario { ..parse(calm), rebuild_years: 2 }
 }
 
 test "a name is blank or repeated whatever kind of space pads it" {
