@@ -684,3 +684,15 @@ test "rebuild_years is a whole number from 1 to the last year that's run" with s
     expect run_command("- {options} --trace 1", input: source) == refusal
   })
 }
+
+test "rebuild_years changes no trace" with scenarios {
+  source = rebuilding_stock(closed, each("1", "3", "4"))
+  with_tool(() => {
+    expect traced_rows("- --years 4 --trace 1", source).map(row => row.join(",")) == [
+      "Closed,1,16,1,16,0,0,64,72",
+      "Closed,2,72,2,72,0,0,64,100",
+      "Closed,3,100,3,100,0,0,64,114",
+      "Closed,4,114,4,114,0,0,64,121",
+    ]
+  })
+}

@@ -100,5 +100,12 @@ pub fn add_trial(
 
   totals.landed += catches.sum()
   for at in 1..catches.size { totals.change += (catches[at] - catches[at - 1]).abs() }
-  if truths[1..].any(tonnes => tonnes < scenario.danger_tonnes) { totals.collapses += 1 }
+
+  is_low = truths.map(tonnes => tonnes < scenario.danger_tonnes)
+  var has_fallen = false
+  for year in 1..is_low.size {
+    if is_low[year] and not is_low[year - 1] { has_fallen = true }
+  }
+
+  if has_fallen or is_low[scenario.rebuild_years] { totals.collapses += 1 }
 }

@@ -1,6 +1,7 @@
 // Boils each trial down to an outcome, and a rule's outcomes down to a score.
 import sorted
 import ./amounts { Amount, checked }
+import ./surveys { Count }
 import ./trial { Year }
 
 // The amounts are yearly averages, in tonnes.
@@ -18,11 +19,28 @@ pub data Score {
 
 fn mean(amounts: [F64]) -> Amount { checked(amounts.sum() / F64(amounts.size)) }
 
-pub fn Outcome.of(years: [Year], danger_tonnes: Amount) -> Outcome {
-  require years.size > 0
+// A low year is excused only if it's before the deadline, and the stock has been low from the
+// start.
+fn collapses_in(years: [Year], danger_tonnes: Amount, rebuild_years: Count) -> Bool {
+  require rebuild_years <= years.size
+
+  claim result == any at, year in years {
+    year.breeding_at_end < danger_tonnes
+      and (at + 1 >= rebuild_years
+        or any earlier in 0..=at { years[earlier].breeding_at_start >= danger_tonnes })
+  }
+
+  before_deadline = years[..rebuild_years - 1]
+  excused = before_deadline.find_where(year => year.breeding_at_start >= danger_tonnes)
+    else before_deadline.size
+  years[excused..].any(year => year.breeding_at_end < danger_tonnes)
+}
+
+pub fn Outcome.of(years: [Year], danger_tonnes: Amount, rebuild_years: Count) -> Outcome {
+  require rebuild_years <= years.size
 
   claim if succeeds {
-    result.has_collapsed == any year in years { year.breeding_at_end < danger_tonnes }
+    result.has_collapsed == collapses_in(years, danger_tonnes, rebuild_years)
   }
 
   claim if succeeds {
@@ -34,7 +52,7 @@ pub fn Outcome.of(years: [Year], danger_tonnes: Amount) -> Outcome {
     landed: mean(years.map(year => F64(year.landed))),
     quota: mean(years.map(year => F64(year.quota))),
     change: if changes.is_empty() { 0.0 } else { mean(changes) },
-    has_collapsed: years.any(year => year.breeding_at_end < danger_tonnes),
+    has_collapsed: collapses_in(years, danger_tonnes, rebuild_years),
   }
 }
 

@@ -10,11 +10,11 @@ fn year_with(landed: Amount, breeding_at_end: Amount) -> Year {
 }
 
 fn catching(catches: [F64]) -> Outcome {
-  Outcome.of(catches.map(landed => year_with(landed, 500.0)), 100.0)
+  Outcome.of(catches.map(landed => year_with(landed, 500.0)), 100.0, rebuild_years: 1)
 }
 
 fn ending_at(stocks: [F64]) -> Outcome {
-  Outcome.of(stocks.map(tonnes => year_with(0.0, tonnes)), 100.0)
+  Outcome.of(stocks.map(tonnes => year_with(0.0, tonnes)), 100.0, rebuild_years: 1)
 }
 
 test "a collapse is any year that ends below the danger level" {
@@ -22,6 +22,30 @@ test "a collapse is any year that ends below the danger level" {
   expect ending_at([500.0, 99.0, 500.0]).has_collapsed
   expect ending_at([99.0, 500.0]).has_collapsed
   expect ending_at([500.0, 99.0]).has_collapsed
+}
+
+// `stocks` is the breeding stock at the start, and then at the end of each year.
+fn collapses_by_year_3(stocks: [F64]) -> Bool {
+  years = List.filled_by(stocks.size - 1, at => Year {
+    ..year_with(0.0, stocks[at + 1]),
+    breeding_at_start: stocks[at],
+  })
+
+  Outcome.of(years, 100.0, rebuild_years: 3).has_collapsed
+}
+
+test "a depleted stock has until the deadline to get back to the danger level" {
+  expect not collapses_by_year_3([50.0, 20.0, 99.0, 100.0, 100.0])
+  expect not collapses_by_year_3([50.0, 100.0, 100.0, 100.0])
+  expect collapses_by_year_3([50.0, 60.0, 70.0, 99.0, 500.0])
+  expect collapses_by_year_3([50.0, 60.0, 70.0, 99.0])
+  expect collapses_by_year_3([50.0, 60.0, 70.0, 500.0, 99.0, 500.0])
+}
+
+test "a fall from the danger level or above is a collapse, even before the deadline" {
+  expect collapses_by_year_3([100.0, 99.0, 500.0, 500.0])
+  expect collapses_by_year_3([500.0, 500.0, 99.0, 500.0])
+  expect collapses_by_year_3([50.0, 100.0, 99.0, 500.0])
 }
 
 test "a trial that falls again and again is one collapse" {
@@ -48,6 +72,6 @@ test "steady catches have no swing, even if there's only one, or they're all not
 }
 
 test "a fishery that never opens has no share of quota caught" {
-  closed = Outcome.of([Year { ..year_with(0.0, 500.0), quota: 0.0 }], 100.0)
+  closed = Outcome.of([Year { ..year_with(0.0, 500.0), quota: 0.0 }], 100.0, rebuild_years: 1)
   expect Score.of("", [closed]).quota_caught is none
 }

@@ -49,6 +49,7 @@ fn outcome(scenario: Scenario, stress: Stress, rule: Rule, number: Int) -> Outco
       stress,
       history(scenario, stress, rule, number),
       scenario.danger_tonnes,
+      scenario.rebuild_years,
     )
   }
 
@@ -60,7 +61,11 @@ fn outcome(scenario: Scenario, stress: Stress, rule: Rule, number: Int) -> Outco
     )
   }
 
-  Outcome.of(history(scenario, stress, rule, number), scenario.danger_tonnes)
+  Outcome.of(
+    history(scenario, stress, rule, number),
+    scenario.danger_tonnes,
+    scenario.rebuild_years,
+  )
 }
 
 spec fn has_collapsed(scenario: Scenario, stress: Stress, rule: Rule, number: Int) -> Bool {

@@ -152,6 +152,39 @@ test "a stress that changes nothing gives the unstressed scores" {
   }
 }
 
+// The example, with a start from well below its danger level to a little above it.
+fn depleted_cod(seed: Int, start: Few) -> Scenario {
+  source = (cod.utf8() else panic("the example is text"))
+    .replace(`"share_of_unfished": 0.5`, "\"share_of_unfished\": {8 + 2 * start}e-2")
+    .replace(`"opening_quota": 12000`, `"opening_quota": 4000`)
+  Scenario { ..parse(source), years: 12, trials: 6, seed }
+}
+
+type Deadline = Int where 1 <= it <= 12
+
+test "scores match the model when a stock has time to rebuild" (
+  seed: Int,
+  start: Few,
+  rebuild_years: Deadline,
+  dials: Dials?,
+) {
+  scenario = Scenario { ..depleted_cod(seed, start), rebuild_years }
+  expect_match_with_model(scenario, dials.map(each => each.stress()) else unstressed)
+}
+
+test "another year to rebuild can only take collapses away" (seed: Int, start: Few, at: Few) {
+  var scenario = depleted_cod(seed, start)
+  rule = scenario.rules[at + 2]
+  var last = score(scenario, unstressed, rule)
+  for rebuild_years in 2..=12 {
+    scenario.rebuild_years = rebuild_years
+    next = score(scenario, unstressed, rule)
+    expect next.collapses <= last.collapses
+    expect Score { ..next, collapses: last.collapses } == last
+    last = next
+  }
+}
+
 table Extreme   | text: Str {
   zero          | "0"
   negative_zero | "-0.0"

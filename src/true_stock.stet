@@ -27,10 +27,25 @@ pub spec fn fish_after(start: Stock, stress: Stress, years: [Year]) -> [F64] {
   at_end_of(last, start.ages, fish, factor_in(stress, years.size, stress.survival_times))
 }
 
-// The mature fish weighed less than the danger level at the end of one of these years.
-pub spec fn fell_low(start: Stock, stress: Stress, years: [Year], danger_tonnes: F64) -> Bool {
+// The weight of the mature fish after some years.
+pub spec fn breeding_after(start: Stock, stress: Stress, years: [Year]) -> F64 {
+  stock.breeding_weight(start.ages, fish_after(start, stress, years))
+}
+
+// The mature fish weighed less than the danger level at the end of one of these years, and either
+// their time to rebuild was up, or they had been at that level before.
+pub spec fn fell_low(
+  start: Stock,
+  stress: Stress,
+  years: [Year],
+  danger_tonnes: F64,
+  rebuild_years: Int,
+) -> Bool {
   any at in 0..years.size {
-    stock.breeding_weight(start.ages, fish_after(start, stress, years[..at + 1])) < danger_tonnes
+    breeding_after(start, stress, years[..at + 1]) < danger_tonnes
+      and (at + 1 >= rebuild_years or any earlier in 0..=at {
+        breeding_after(start, stress, years[..earlier]) >= danger_tonnes
+      })
   }
 }
 
