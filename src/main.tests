@@ -696,3 +696,153 @@ test "rebuild_years changes no trace" with scenarios {
     ]
   })
 }
+
+const light = `{ "name": "Light", "method": { "type": "fixed", "tonnes": 8 } }`
+const medium = `{ "name": "Medium", "method": { "type": "fixed", "tonnes": 20 } }`
+const heavy = `{ "name": "Heavy", "method": { "type": "fixed", "tonnes": 32 } }`
+
+test "by default, a depleted stock has only the first year" with scenarios {
+  source = rebuilding_stock("{closed}, {light}", "1")
+    .replace(`, "rebuild_years": 1`, each("", `, "rebuild_years": 1`))
+  expected = """
+    1 trial of 5 years, seed 1
+    Breeding stock: 16.0 t at the start, 128 t if unfished
+    Collapse: any year that ends below 100 t
+    Limit: at most 0 of 1 trial may collapse
+    The stock starts below that level, so it has only the first year to get above it.
+
+    No rule stays within the collapse limit.
+
+    Rank  Rule    Average catch (t)  Poor trial (t)  Swing  Quota caught  Collapses
+
+    Excluded, for collapsing too often:
+       -  Closed                  0               0   0.0%             -          1
+       -  Light                8.00            8.00   0.0%        100.0%          1
+
+    """
+  with_tool(() => {
+    expect run_command("-", input: source) == CommandResult { stdout: expected }
+  })
+}
+
+test "a stock that's exactly at the danger level by the deadline has rebuilt" with scenarios {
+  source = rebuilding_stock("{closed}, {light}, {medium}, {heavy}", "2")
+  expected = """
+    1 trial of 5 years, seed 1
+    Breeding stock: 16.0 t at the start, 128 t if unfished
+    Collapse: any year that ends below 100 t
+    Limit: at most 0 of 1 trial may collapse
+    The stock starts below that level, so it has only the first 2 years to get above it.
+
+    Rank  Rule    Average catch (t)  Poor trial (t)  Swing  Quota caught  Collapses
+       1  Closed                  0               0   0.0%             -          0
+
+    Excluded, for collapsing too often:
+       -  Light                8.00            8.00   0.0%        100.0%          1
+       -  Medium               19.2            19.2   5.2%         96.0%          1
+       -  Heavy                28.8            28.8  13.9%         90.0%          1
+
+    """
+  with_tool(() => {
+    expect run_command("-", input: source) == CommandResult { stdout: expected }
+  })
+}
+
+test "the same deadline applies under each stress" with scenarios {
+  stresses = `
+    { "name": "Slow start", "recruits_times": 0.75, "to_year": 2 },
+    { "name": "Late die-off", "survival_times": 0.25, "from_year": 4, "to_year": 4, "limit": 1 }
+    `
+  source = with_stresses(rebuilding_stock("{closed}, {light}, {medium}", "3"), stresses)
+  expected = """
+    1 trial of 5 years, seed 1
+    Breeding stock: 16.0 t at the start, 128 t if unfished
+    Collapse: any year that ends below 100 t
+    Limit: at most 0 of 1 trial may collapse
+    The stock starts below that level, so it has only the first 3 years to get above it.
+
+    Rank  Rule    Average catch (t)  Poor trial (t)  Swing  Quota caught  Collapses
+       1  Closed                  0               0   0.0%             -          0
+
+    Excluded, for collapsing too often:
+       -  Medium               19.2            19.2   5.2%         96.0%          1
+
+    Excluded, for collapsing too often under a stress:
+       -  Light                8.00            8.00   0.0%        100.0%          0
+
+    Stress: Slow start
+    Limit: at most 0 of 1 trial may collapse
+    Safe  Rule    Average catch (t)  Poor trial (t)  Swing  Quota caught  Collapses
+     yes  Closed                  0               0   0.0%             -          0
+      no  Medium               19.2            19.2   5.2%         96.0%          1
+      no  Light                8.00            8.00   0.0%        100.0%          1
+
+    Stress: Late die-off
+    Limit: at most 1 of 1 trial may collapse
+    Safe  Rule    Average catch (t)  Poor trial (t)  Swing  Quota caught  Collapses
+     yes  Closed                  0               0   0.0%             -          1
+     yes  Medium               19.2            19.2   5.2%         96.0%          1
+     yes  Light                8.00            8.00   0.0%        100.0%          1
+
+    """
+  with_tool(() => {
+    expect run_command("-", input: source) == CommandResult { stdout: expected }
+  })
+}
+
+test "the deadline may be the last year, counting --years" with scenarios {
+  source = rebuilding_stock("{closed}, {light}, {medium}, {heavy}", "5")
+    .replace(`"years": 5`, `"years": 3`)
+  expected = """
+    1 trial of 5 years, seed 1
+    Breeding stock: 16.0 t at the start, 128 t if unfished
+    Collapse: any year that ends below 100 t
+    Limit: at most 0 of 1 trial may collapse
+    The stock starts below that level, so it has only the first 5 years to get above it.
+
+    Rank  Rule    Average catch (t)  Poor trial (t)  Swing  Quota caught  Collapses
+       1  Medium               19.2            19.2   5.2%         96.0%          0
+       2  Light                8.00            8.00   0.0%        100.0%          0
+       3  Closed                  0               0   0.0%             -          0
+
+    Excluded, for collapsing too often:
+       -  Heavy                28.8            28.8  13.9%         90.0%          1
+
+    """
+  with_tool(() => {
+    expect run_command("- --years 5", input: source) == CommandResult { stdout: expected }
+  })
+}
+
+test "a stock that doesn't start low isn't said to be rebuilding" with scenarios {
+  source = rebuilding_stock("{light}, {heavy.replace("32", "40")}", "2", fish: 128)
+  expected = """
+    1 trial of 5 years, seed 1
+    Breeding stock: 128 t at the start, 128 t if unfished
+    Collapse: any year that ends below 100 t
+    Limit: at most 0 of 1 trial may collapse
+
+    Rank  Rule   Average catch (t)  Poor trial (t)  Swing  Quota caught  Collapses
+       1  Light               8.00            8.00   0.0%        100.0%          0
+
+    Excluded, for collapsing too often:
+       -  Heavy               40.0            40.0   0.0%        100.0%          1
+
+    """
+  with_tool(() => {
+    expect run_command("-", input: source) == CommandResult { stdout: expected }
+  })
+}
+
+test "rebuild_years doesn't excuse a healthy stock's fall, or a rebuilt one's" with scenarios {
+  // Either stock is above the level after year 3, and below it after year 4 alone.
+  stress = `{ "name": "Die-off", "survival_times": 0.5, "from_year": 4, "to_year": 4 }`
+  source = with_stresses(rebuilding_stock(closed, "5", fish: each(16, 128)), stress)
+  with_tool(() => {
+    ends = column(traced_rows("- --trace 1 --stress Die-off", source), 8)
+    expect ends[2..].map(tonnes => tonnes < 100.0) == [false, true, false]
+    expect run_command("-", input: source).stdout.ends_with(
+      "  no  Closed                  0               0   0.0%             -          1\n"
+    )
+  })
+}

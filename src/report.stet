@@ -37,7 +37,15 @@ fn introduction(scenario: Scenario) -> List<Text> {
     limit_line(scenario.limit, scenario.trials),
   ]
   if start < scenario.danger_tonnes {
-    lines.push("The stock starts below that level, so it has only the first year to get above it.")
+    years = if scenario.rebuild_years == 1 {
+      "year"
+    } else {
+      "{scenario.rebuild_years.with_commas()} years"
+    }
+
+    lines.push(
+      "The stock starts below that level, so it has only the first {years} to get above it."
+    )
   }
 
   lines
