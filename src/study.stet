@@ -11,7 +11,7 @@ import ./scores { Outcome, Score }
 import ./stock { breeding_weight }
 import ./stresses { Stress, unstressed }
 import ./trial { Year }
-import ./true_stock { fell_low, fish_after, is_weighed }
+import ./true_stock { breeding_after, fell_low, fish_after, is_weighed }
 
 // Trials are numbered from 1. A trial's luck comes from its number and the seed, whatever the
 // stress and the rule.
@@ -61,11 +61,16 @@ fn outcome(scenario: Scenario, stress: Stress, rule: Rule, number: Int) -> Outco
     )
   }
 
-  Outcome.of(
-    history(scenario, stress, rule, number),
-    scenario.danger_tonnes,
-    scenario.rebuild_years,
-  )
+  years = history(scenario, stress, rule, number)
+
+  // Matching each year's figures to the true stock first keeps the proof about collapses quick.
+  spec start = scenario.fishery.start
+  prove every at, year in years {
+    year.breeding_at_start == breeding_after(start, stress, years[..at])
+      and year.breeding_at_end == breeding_after(start, stress, years[..at + 1])
+  }
+
+  Outcome.of(years, scenario.danger_tonnes, scenario.rebuild_years)
 }
 
 spec fn has_collapsed(scenario: Scenario, stress: Stress, rule: Rule, number: Int) -> Bool {
@@ -84,6 +89,10 @@ spec fn landed_in(scenario: Scenario, stress: Stress, rule: Rule, number: Int) -
 
 fn all_outcomes(scenario: Scenario, stress: Stress, rule: Rule) -> List<Outcome> {
   claim if succeeds { result.size == scenario.trials }
+  claim if succeeds {
+    every at in 0..scenario.trials { outcome(scenario, stress, rule, at + 1) returns _ }
+  }
+
   claim if succeeds {
     every at, ended in result {
       outcome(scenario, stress, rule, at + 1) returns own and identical(ended, own)
@@ -260,5 +269,138 @@ proof fn same_outcome(scenario: Scenario, stress: Stress, rule: Rule, number: In
 
   if luck.draw(scenario.odds, scenario.seed, number, scenario.years) returns years {
     an_idle_stress_leaves_a_trial_alone(scenario.fishery, stress, rule, years, years.size)
+  }
+}
+
+// A depleted stock that's first back at the danger level at the end of year `back`, no later than
+// the deadline, and never drops below it again, hasn't collapsed.
+pub proof fn a_rebuilt_stock_has_not_collapsed(
+  scenario: Scenario,
+  stress: Stress,
+  rule: Rule,
+  number: Int,
+  back: Int,
+) {
+  require 0 <= back <= scenario.rebuild_years <= scenario.years, 1 <= number <= scenario.trials
+
+  claim if history(scenario, stress, rule, number) returns years
+      and outcome(scenario, stress, rule, number) returns ended
+      and (every year in 0..=years.size {
+        (breeding_after(scenario.fishery.start, stress, years[..year]) < scenario.danger_tonnes)
+          == (year < back)
+      }) {
+    not ended.has_collapsed
+  }
+}
+
+// Time to rebuild never hides a fall from the danger level, or a stock that misses its deadline.
+pub proof fn rebuilding_hides_no_collapse(
+  scenario: Scenario,
+  stress: Stress,
+  rule: Rule,
+  number: Int,
+  at: Int,
+) {
+  require 0 <= at < scenario.years, scenario.rebuild_years <= scenario.years
+  require 1 <= number <= scenario.trials
+
+  claim if history(scenario, stress, rule, number) returns years
+      and outcome(scenario, stress, rule, number) returns ended
+      and years[at].breeding_at_end < scenario.danger_tonnes
+      and (years[at].breeding_at_start >= scenario.danger_tonnes
+        or at + 1 >= scenario.rebuild_years) {
+    ended.has_collapsed
+  }
+}
+
+// More years to rebuild never give a rule more collapses, and change none of its other figures.
+pub proof fn more_time_only_takes_collapses_away(
+  sooner: Scenario,
+  later: Scenario,
+  stress: Stress,
+  rule: Rule,
+) {
+  require identical(later, Scenario { ..sooner, rebuild_years: later.rebuild_years })
+  require sooner.rebuild_years <= later.rebuild_years <= later.years
+
+  claim if score(sooner, stress, rule) returns first and score(later, stress, rule) returns second {
+    second.collapses <= first.collapses
+  }
+
+  claim if score(sooner, stress, rule) returns first and score(later, stress, rule) returns second {
+    identical(second, Score { ..first, collapses: second.collapses })
+  }
+
+  if all_outcomes(sooner, stress, rule) returns first
+      and all_outcomes(later, stress, rule) returns second {
+    prove every at in 0..first.size { is_no_worse(second[at], first[at]) } by {
+      no_worse_outcome(sooner, later, stress, rule, at + 1)
+    }
+
+    no_more_collapses(second, first)
+    same_catch_figures(rule.name, second, first)
+  }
+}
+
+spec fn is_no_worse(second: Outcome, first: Outcome) -> Bool {
+  identical(second, Outcome { ..first, has_collapsed: second.has_collapsed })
+    and if second.has_collapsed { first.has_collapsed }
+}
+
+proof fn no_worse_outcome(
+  sooner: Scenario,
+  later: Scenario,
+  stress: Stress,
+  rule: Rule,
+  number: Int,
+) {
+  require identical(later, Scenario { ..sooner, rebuild_years: later.rebuild_years })
+  require sooner.rebuild_years <= later.rebuild_years <= later.years, 1 <= number <= later.trials
+
+  claim if outcome(sooner, stress, rule, number) returns first
+      and outcome(later, stress, rule, number) returns second {
+    is_no_worse(second, first)
+  }
+
+  the_deadline_leaves_a_trial_alone(sooner, later, stress, rule, number)
+}
+
+proof fn no_more_collapses(second: [Outcome], first: [Outcome]) {
+  require second.size == first.size,
+    every at in 0..first.size { is_no_worse(second[at], first[at]) }
+
+  claim second.count(ended => ended.has_collapsed) <= first.count(ended => ended.has_collapsed)
+
+  if first.size > 0 {
+    no_more_collapses(second[..second.size - 1], first[..first.size - 1])
+  }
+}
+
+proof fn same_catch_figures(name: Str, second: [Outcome], first: [Outcome]) {
+  require second.size == first.size > 0,
+    every at in 0..first.size { is_no_worse(second[at], first[at]) }
+
+  claim if Score.of(name, first) returns one and Score.of(name, second) returns other {
+    identical(other, Score { ..one, collapses: other.collapses })
+  }
+
+  prove identical(second.map(ended => F64(ended.landed)), first.map(ended => F64(ended.landed)))
+  prove identical(second.map(ended => F64(ended.change)), first.map(ended => F64(ended.change)))
+  prove identical(second.map(ended => F64(ended.quota)), first.map(ended => F64(ended.quota)))
+}
+
+// The deadline changes no survey, quota or catch, nor anything else that happens in a trial.
+pub proof fn the_deadline_leaves_a_trial_alone(
+  one: Scenario,
+  other: Scenario,
+  stress: Stress,
+  rule: Rule,
+  number: Int,
+) {
+  require identical(other, Scenario { ..one, rebuild_years: other.rebuild_years })
+
+  claim if history(one, stress, rule, number) returns first
+      and history(other, stress, rule, number) returns second {
+    identical(first, second)
   }
 }
