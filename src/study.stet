@@ -333,10 +333,6 @@ pub proof fn more_time_only_takes_collapses_away(
 
   if all_outcomes(sooner, stress, rule) returns first
       and all_outcomes(later, stress, rule) returns second {
-    prove every at in 0..first.size { is_no_worse(second[at], first[at]) } by {
-      no_worse_outcome(sooner, later, stress, rule, at + 1)
-    }
-
     no_more_collapses(second, first)
     same_catch_figures(rule.name, second, first)
   }
@@ -345,24 +341,6 @@ pub proof fn more_time_only_takes_collapses_away(
 spec fn is_no_worse(second: Outcome, first: Outcome) -> Bool {
   identical(second, Outcome { ..first, has_collapsed: second.has_collapsed })
     and if second.has_collapsed { first.has_collapsed }
-}
-
-proof fn no_worse_outcome(
-  sooner: Scenario,
-  later: Scenario,
-  stress: Stress,
-  rule: Rule,
-  number: Int,
-) {
-  require identical(later, Scenario { ..sooner, rebuild_years: later.rebuild_years })
-  require sooner.rebuild_years <= later.rebuild_years <= later.years, 1 <= number <= later.trials
-
-  claim if outcome(sooner, stress, rule, number) returns first
-      and outcome(later, stress, rule, number) returns second {
-    is_no_worse(second, first)
-  }
-
-  the_deadline_leaves_a_trial_alone(sooner, later, stress, rule, number)
 }
 
 proof fn no_more_collapses(second: [Outcome], first: [Outcome]) {
