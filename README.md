@@ -29,7 +29,8 @@ Excluded, for collapsing too often:
 - **Poor trial:** the tenth percentile of the trials' average catches.
 - **Swing:** the average change in catch from one year to the next, over the average catch.
 - **Quota caught:** below 100%, the rule promised fish that the fleet couldn't catch.
-- **Collapses:** the number of trials in which the breeding stock ever fell below the danger level.
+- **Collapses:** the number of trials in which the breeding stock ever fell below the danger level,
+  or started below it and wasn't [rebuilt in time](#rebuilding-a-depleted-stock).
 
 The count of collapses is itself a sample, so run more trials when a rule is near the limit. The
 winner above is excluded by the first of these commands. The second prints trial 3 as CSV, with the
@@ -62,6 +63,7 @@ and weighed in kg, and stocks and quotas are in tonnes. Shares are from 0 to 1.
 | `opening_quota` | The quota now in force. Rules that need a survey keep it until one is published | |
 | `collapse.below` | The danger level: `{"share_of_unfished": 0.2}` or `{"tonnes": 20000}` | |
 | `collapse.limit` | The greatest share of trials that may collapse | |
+| `collapse.rebuild_years` | The year by whose end a depleted stock has to be back at the danger level. See [Rebuilding](#rebuilding-a-depleted-stock) | 1 |
 | `rules` | Each has a `name` and a `method`, and may have `average_of`, `max_change` and `allow_rise_tonnes` | |
 | `stresses` | Ways in which these settings might be wrong. See [Stresses](#stresses) | none |
 
@@ -94,6 +96,28 @@ Each year the stock is surveyed and breeds. Then the fleet catches the quota, or
 it can, from each age in proportion to its catchability. Then natural deaths follow, the survivors
 grow a year older, and the recruits join the youngest age. The breeding stock, which is the weight
 of the mature fish, is then compared with the danger level.
+
+## Rebuilding a depleted stock
+A stock that starts below the danger level has, by default, only the first year to get back to it.
+Start the first example at 10% of unfished, and every rule collapses in all 1,000 trials. To find
+the rules that rebuild it by a set year, give that year as `rebuild_years`:
+
+```json
+"start": { "share_of_unfished": 0.1 },
+"collapse": { "below": { "share_of_unfished": 0.15 }, "limit": 0.05, "rebuild_years": 12 },
+```
+
+Now "Ramp to 15%" and "Keep 70,000 t" are ranked, with 36 and 12 collapses. Being still low at the
+end of years 1 to 11 isn't held against a rule, but being low at the end of year 12, or of any later
+year, is a collapse. Exactly at the level is enough, and the deadline is the same under each stress.
+
+- It's time to recover, and not leave to fall. Once the stock has been at the danger level or above,
+  any year that ends below it is a collapse, even before the deadline. So the setting does nothing
+  for a stock that doesn't start low.
+- It changes no survey, quota, catch or trace. The rebuilding years count toward the catch figures
+  like any others.
+- It's a whole number from 1 to the last year that's run, counting `--years`. Anything else is a
+  mistake, even with `--trace`.
 
 ## Stresses
 A rule should stay safe when your assumptions are wrong. List each doubt as a stress, and every rule
@@ -196,7 +220,16 @@ Proved, for every study that finishes, unstressed and under each stress:
 
 **A trial counts at most once as a collapse.**
 - A rule's collapses are the number of its trials in which the mature fish weighed less than the
-  danger level at the end of some year.
+  danger level at the end of some year. The only years left out are those before `rebuild_years`
+  in which the stock has been below that level ever since the start.
+
+**A depleted stock has until its deadline to rebuild.**
+- One that's back at the danger level by the deadline, and never drops below it again, hasn't
+  collapsed.
+- A stock that's low at the deadline or later has collapsed. So has one that falls from the danger
+  level or above in any year.
+- More years to rebuild never give a rule more collapses. They change none of its other figures, and
+  no survey, quota or catch of any trial.
 
 **Rules above a collapse limit are excluded.**
 - The comparison has each rule's own scores, under its name, exactly once. A rule is ranked exactly
@@ -209,7 +242,7 @@ Proved, for every study that finishes, unstressed and under each stress:
 
 **A stress changes only what it names.**
 - It multiplies the recruits and the survival of its own years, and of no others. Its trials start
-  from the scenario's fish, and are judged by the scenario's danger level.
+  from the scenario's fish, and are judged by the scenario's danger level and deadline.
 - Before its first year, each trial is exactly as it is unstressed.
 - If its factors are 1, it adds no delay and it keeps the survey's bias, it gives exactly the
   unstressed figures.

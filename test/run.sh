@@ -40,6 +40,16 @@ sed 's/"survey_bias": 1.3/"to_year": 1, "extra_delay_years": 100000/' cod_stress
 expect_exit 0 "$PROGRAM" late.json --trials 2 --years 200000
 expect_text out 'Stress: Poorer breeding'
 
+# README.md's depleted stock, and then the same with the latest deadline that a long study can have.
+sed 's/unfished": 0.5/unfished": 0.1/; s/"limit": 0.05/&, "rebuild_years": 12/' cod.json > low.json
+expect_exit 0 "$PROGRAM" low.json
+expect_text out '1  Ramp to 15%                        8,453           6,538  43.2%         98.4%         36'
+expect_text out '2  Keep 70,000 t                      6,661           4,777  57.7%         98.0%         12'
+
+sed 's/"rebuild_years": 12/"rebuild_years": 200000/' low.json > patient.json
+expect_exit 0 "$PROGRAM" patient.json --trials 2 --years 200000
+expect_text out 'it has only the first 200,000 years to get above it.'
+
 echo '{}' > empty.json
 expect_exit 1 "$PROGRAM" empty.json
 expect_text err 'is needed'
