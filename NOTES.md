@@ -25,8 +25,8 @@
     nothing gives exactly the unstressed figures.
 11. A stress never moves the starting fish, the unfished level or the danger level.
 12. The rules above about surveys, quotas, catches and counting collapses hold under each stress.
-13. A depleted stock that's back at the danger level by the deadline, and never drops below it again,
-    hasn't collapsed. The deadline is the same under each stress.
+13. A depleted stock that's back at the danger level by the deadline, and never drops below it
+    again, hasn't collapsed. The deadline is the same under each stress.
 14. More years to rebuild never give a rule more collapses.
 15. `rebuild_years` changes no survey, quota, catch or trace. The rebuilding years count toward the
     catch figures like any others.

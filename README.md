@@ -111,9 +111,9 @@ Now "Ramp to 15%" and "Keep 70,000 t" are ranked, with 36 and 12 collapses. Bein
 end of years 1 to 11 isn't held against a rule, but being low at the end of year 12, or of any later
 year, is a collapse. Exactly at the level is enough, and the deadline is the same under each stress.
 
-- It's time to recover, and not leave to fall. Once the stock has been at the danger level or above,
-  any year that ends below it is a collapse, even before the deadline. So the setting does nothing
-  for a stock that doesn't start low.
+- It doesn't excuse a fall. Once the stock has been at the danger level or above, any year that ends
+  below it is a collapse, even before the deadline. So the setting does nothing for a stock that
+  doesn't start low.
 - It changes no survey, quota, catch or trace. The rebuilding years count toward the catch figures
   like any others.
 - It's a whole number from 1 to the last year that's run, counting `--years`. Anything else is a

@@ -338,6 +338,7 @@ pub proof fn more_time_only_takes_collapses_away(
   }
 }
 
+// The second outcome is the same as the first, except that it may have escaped a collapse.
 spec fn is_no_worse(second: Outcome, first: Outcome) -> Bool {
   identical(second, Outcome { ..first, has_collapsed: second.has_collapsed })
     and if second.has_collapsed { first.has_collapsed }
