@@ -191,11 +191,12 @@ stress that never reached it.
 Proved, for every study that finishes, unstressed and under each stress:
 
 **A rule never sees the true stock.**
-- A year's quota is what the rule's method gives for the published surveys and last year's quota,
-  or at first the opening quota. That's the quota which is fished.
-- A survey is published exactly when its delay has passed, counting any that a stress adds, and so
-  has every earlier survey's. Its figure is the breeding stock at the start of its own year, times
-  that year's bias and error.
+- The quota that's fished each year is what the rule gives for the published surveys and last year's
+  quota. In year 1, last year's is the opening quota.
+- A survey is published as soon as its delay has passed and all earlier surveys are out, and no
+  sooner. The delay includes any that a stress adds.
+- A survey's figure is the breeding stock at the start of its own year, times that year's bias and
+  error.
 - Take two trials with the same rule, stress, opening quota and survey schedule and bias. While
   their published surveys agree, so do their quotas, however different their true stocks are.
 
@@ -219,26 +220,29 @@ Proved, for every study that finishes, unstressed and under each stress:
   nothing bounds the rounding, but the rest of this list still holds.
 
 **A trial counts at most once as a collapse.**
-- A rule's collapses are the number of its trials in which the mature fish weighed less than the
-  danger level at the end of some year. The only years left out are those before `rebuild_years`
-  in which the stock has been below that level ever since the start.
+- A rule's collapses are the number of its trials in which some year ended with the breeding stock
+  below the danger level. A year before `rebuild_years` is excused, but only if the stock has been
+  below that level ever since the start.
 
-**A depleted stock has until its deadline to rebuild.**
+**A depleted stock has until its deadline to first reach the danger level.**
 - One that's back at the danger level by the deadline, and never drops below it again, hasn't
   collapsed.
-- A stock that's low at the deadline or later has collapsed. So has one that falls from the danger
-  level or above in any year.
+- A stock that's low at the deadline or later has collapsed.
+- So has one that falls from the danger level or above, even before the deadline. A rule that lets
+  the stock reach the level early and slip back can therefore be excluded, while one that fishes
+  harder and keeps it low for longer is ranked.
 - More years to rebuild never give a rule more collapses. They change none of its other figures, and
   no survey, quota or catch of any trial.
 
 **Rules above a collapse limit are excluded.**
-- The comparison has each rule's own scores, under its name, exactly once. A rule is ranked exactly
-  when it's within the unstressed limit and every stress's limit. The others are in the scenario's
-  order, with those that are above only a stress's limit kept apart.
+- Each rule appears exactly once, with its own name and figures.
+- A rule is ranked exactly when it's within the unstressed limit and every stress's limit.
+- The excluded rules are in two groups, each in the scenario's order: those above the unstressed
+  limit, and those above only a stress's limit.
 - The ranked rules are in order of unstressed average catch, which is the mean of the tonnes landed
   over all the years and trials. Ties go to fewer collapses, the smaller swing and then the earlier
   rule.
-- The report is only ever given that comparison, for the scenario that it describes.
+- These are the results that are handed to the report. Printing them is only tested.
 
 **A stress changes only what it names.**
 - It multiplies the recruits and the survival of its own years, and of no others. Its trials start
@@ -252,15 +256,19 @@ Proved, for every study that finishes, unstressed and under each stress:
   rule's score is the same whichever other rules or stresses are listed. The command uses no clock,
   and no chance but the seed's.
 
-The proofs go by the formulas as they're written in the claims, in floating point. They don't show
-that those suit a real stock, and nothing has been compared with another fisheries tool.
+The proofs show that the program follows its formulas, and not that those suit a real stock. Nothing
+has been compared with another fisheries tool.
+
+"Below the danger level" means the weight as it's computed, with no allowance for rounding. So a
+stock that starts exactly at the level can collapse in every trial by rounding alone, even unfished.
 
 Only tested:
 - Reading the scenario and the options, which includes a stress's defaults, finding the stress that
   `--stress` names, refusing a setting that's out of range, and that a sound scenario is run and not
   refused.
 - The breeding curves and the unfished stock, and so any start or danger level that's a share of it.
-- That the noise and the good years have the averages, spread and persistence that were asked for.
+- That each trial and each seed has different luck, and that the noise and the good years have the
+  averages, spread and persistence that were asked for.
 - The figures for a poor trial, swing and quota caught.
 - Printing the report and the trace, and the exit codes. One test works out the report's whole table
   from the traces of its trials, and another compares studies with a plain model.
