@@ -45,3 +45,52 @@ Worst first. Each is examples/cod.json with the changes given.
 4. **A mistyped number of trials runs on without a word,** as NOTES.md allows. `--trials
    10000000000` would need about 650 GB. It isn't refused, and had taken 140 MB and was still
    growing when I stopped it after 10 s. Should there be a lower limit?
+
+## 2027-01-07, at d363dbf
+**No bug found.** I looked where the review above didn't, and its four cases are still open. Four
+more below do as README.md says, but could mislead an adviser.
+
+What I tried, on the built program:
+- **The luck,** which that review took on trust. Over 300,000 years, five settings gave the mean,
+  spread and persistence that were asked for, with no link between breeding and survey errors. No
+  draw repeated in 2,640 trials from 44 seeds, and neighbouring seeds and trials aren't correlated.
+- A model with its own random numbers, on five of the first example's rules. Over 30,000 trials,
+  its average catches, poor trials and collapses agreed with the program's, within sampling error.
+- 300 scenarios against the builds from before rebuilding (25c20f2) and before stresses (958f06f).
+  The reports and traces are the same to the byte, and the first example is as quick. The catches
+  also hold with the last age split up, and scale exactly with a stock 1,024 times as large.
+- 6,000 scenarios with values from 5e-324 to the largest float, as a report and as a trace. Each
+  was run or refused, with no panic, NaN or catch above its quota.
+- Numbers with exponents, quotes, `-0` or `null`, settings that mix two forms, and odd options.
+  Stress names that look like options, wide or right-to-left names, and closed or full streams.
+- One to four cores, which give the same report. 50,000 rules, 300 rules under 300 stresses, 3,007
+  ages, and a trace of 7,000,000 rows (6 s, 840 MB). The slowest was a rule that averages all its
+  surveys, for 1,000 trials of 10,000 years (13 s).
+
+### For the owner to decide
+Worst first. Each is examples/cod.json with the changes given.
+
+5. **For a stock that breeds once and dies, catching every adult can be ranked first, as safe as
+   closing.** Fish breed before they're caught, as README.md says. But salmon and squid are caught
+   before they breed, and nothing warns that the model doesn't suit them. Set `bend_tonnes` to 2000,
+   try fixed quotas of 0 and 1,000,000 t, and give these `ages`:
+
+       { "survival": 0.3, "weight_kg": 0.1, "maturity": 0, "catchability": 0 },
+       { "survival": 0, "weight_kg": 2, "maturity": 1, "catchability": 1 }
+
+   The large quota lands the whole breeding stock every year, and is ranked first. It has 2
+   collapses, as the closed fishery does, and the same recruits. Should a scenario be able to put
+   fishing before breeding, or should README.md warn of this?
+6. **A bias that's typed as the excess is accepted, and turns a stress round.** For a survey that
+   reads 30% high, add a stress with `"survey_bias": 0.3, "limit": 0.1`, in place of 1.3. "Ramp to
+   15%" passes it with no collapses and stays first, where 1.3 excludes it with 237. Likewise, a
+   `survey.bias` of 0.1 in place of 1.1 ranks "Take 25%" with none, in place of 978. The low catches
+   are the only clue. Should the report print the bias, and each stress's settings?
+7. **Before the deadline, no depth counts against a rule.** The ticket excuses a stock that's still
+   low, and the report doesn't show how low. Start at 0.1 of unfished, with `rebuild_years` of 50
+   and an extreme `delay_years` of 20. "Keep 70,000 t" is ranked with no collapses, though in trial
+   1 the stock falls from 16,954 t to 33 t. Should there be a floor while a stock rebuilds?
+8. **"Quota caught" shows 100.0% for rules that did promise fish that couldn't be caught.** With no
+   changes, "Ramp to 15%" falls short in 2 trials, "Keep 70,000 t" in 6 and the steadied ramp in 9.
+   In year 30 of trial 650, the last lands 16,133 t of 22,999 t. All three round up to 100.0%,
+   which a reader of README.md could take to mean never. Should it be rounded down?
