@@ -846,3 +846,111 @@ test "rebuild_years doesn't excuse a healthy stock's fall, or a rebuilt one's" w
     )
   })
 }
+
+// The first example, with fixed quotas in place of its rules. Each is named for its tonnes.
+fn cod_with_quotas(quotas: [Int]) -> Text {
+  rules = quotas.map(tonnes => {
+    `{ "name": "TONNES t", "method": { "type": "fixed", "tonnes": TONNES } }`.replace(
+      "TONNES",
+      "{tonnes}",
+    )
+  })
+
+  (cod.utf8() else panic("the example is text")).cut_text(`"rules"`).0
+    + "\"rules\": [{rules.join(", ")}] }"
+}
+
+// Returns the rank, the name and the collapses of each rule in a report on `cod_with_quotas`.
+fn verdicts(report: Str) -> List<Text> {
+  rows = report.lines().map(line => line.words().list()).filter(words => words.get(2) == "t")
+  rows.map(words => "{words[0]}: {words[1]} t, {words[words.size - 1]}")
+}
+
+test "closing the fishery on an ageing stock is as safe as fishing it" with scenarios {
+  source = cod_with_quotas([0, 2000])
+    .replace(`"limit": 0.05`, `"limit": 0.05, "rebuild_years": 12`)
+    .replace(
+      `"share_of_unfished": 0.5`,
+      `"fish": [100000, 100000, 100000, 100000, 3400000, 500000, 300000]`,
+    )
+  with_tool(() => {
+    expect verdicts(run_command("-", input: source).stdout) == ["1: 2000 t, 0", "2: 0 t, 0"]
+  })
+}
+
+// Six years of a stock that starts with `adults` t, and whose danger level is 100 t. Left alone
+// from 90 t, it ends the first four years at 125, 62.5, 131.25 and 165.625 t.
+fn stock_with_a_gap(adults: Int, rebuild_years: Int) -> Text {
+  `
+    {
+      "years": 6,
+      "trials": 1,
+      "ages": [
+        { "survival": 0.5, "weight_kg": 1000, "maturity": 0, "catchability": 1 },
+        { "survival": 0.5, "weight_kg": 1000, "maturity": 0, "catchability": 1 },
+        { "survival": 0.5, "weight_kg": 1000, "maturity": 1, "catchability": 1 }
+      ],
+      "breeding": {
+        "curve": { "shape": "hockey_stick", "max_recruits": 400, "bend_tonnes": 1 },
+        "noise": { "cv": 0 }
+      },
+      "start": { "fish": [0, 160, ADULTS] },
+      "survey": { "noise": { "cv": 0 }, "delay_years": 0 },
+      "opening_quota": 0,
+      "collapse": { "below": { "tonnes": 100 }, "limit": 0, "rebuild_years": DEADLINE },
+      "rules": [
+        { "name": "Closed", "method": { "type": "fixed", "tonnes": 0 } },
+        { "name": "Fixed 60 t", "method": { "type": "fixed", "tonnes": 60 } }
+      ]
+    }
+    `
+    .replace("ADULTS", "{adults}")
+    .replace("DEADLINE", "{rebuild_years}")
+}
+
+test "a depleted stock may reach the danger level and slip back before its deadline"
+    with scenarios {
+  expected = """
+    1 trial of 6 years, seed 1
+    Breeding stock: 90.0 t at the start, 200 t if unfished
+    Collapse: any year that ends below 100 t
+    Limit: at most 0 of 1 trial may collapse
+    The stock starts below that level, so it has only the first 4 years to get above it.
+
+    Rank  Rule        Average catch (t)  Poor trial (t)  Swing  Quota caught  Collapses
+       1  Fixed 60 t               60.0            60.0   0.0%        100.0%          0
+       2  Closed                      0               0   0.0%             -          0
+
+    """
+  with_tool(() => {
+    expect run_command("-", input: stock_with_a_gap(adults: 90, rebuild_years: 4))
+      == CommandResult { stdout: expected }
+  })
+}
+
+const both_collapse = """
+
+  No rule stays within the collapse limit.
+
+  Rank  Rule        Average catch (t)  Poor trial (t)  Swing  Quota caught  Collapses
+
+  Excluded, for collapsing too often:
+     -  Closed                      0               0   0.0%             -          1
+     -  Fixed 60 t               60.0            60.0   0.0%        100.0%          1
+
+  """
+
+test "but it has collapsed if it has slipped back at its deadline" with scenarios {
+  expected = """
+    1 trial of 6 years, seed 1
+    Breeding stock: 90.0 t at the start, 200 t if unfished
+    Collapse: any year that ends below 100 t
+    Limit: at most 0 of 1 trial may collapse
+    The stock starts below that level, so it has only the first 2 years to get above it.
+
+    """
+  with_tool(() => {
+    expect run_command("-", input: stock_with_a_gap(adults: 90, rebuild_years: 2))
+      == CommandResult { stdout: expected + both_collapse }
+  })
+}
