@@ -48,6 +48,20 @@ test "a fall from the danger level or above is a collapse, even before the deadl
   expect collapses_by_year_3([50.0, 100.0, 99.0, 500.0])
 }
 
+// A breeding stock in steps of 50 t, so that it's below, at or above the danger level.
+type Step = Int where 1 <= it <= 3
+
+test "a stock that ends every year at least as large collapses only if the smaller does" (
+  start: Step,
+  ends: [(Step, Step); 4],
+) {
+  fewer = [start] + ends.map(((one, other)) => min(one, other))
+  more = [start] + ends.map(((one, other)) => max(one, other))
+  if collapses_by_year_3(more.map(step => 50.0 * F64(step))) {
+    expect collapses_by_year_3(fewer.map(step => 50.0 * F64(step)))
+  }
+}
+
 test "a trial that falls again and again is one collapse" {
   score = Score.of("", [ending_at([9.0, 9.0, 500.0, 9.0]), ending_at([500.0; 4])])
   expect (score.collapses, score.trials) == (1, 2)

@@ -272,6 +272,25 @@ proof fn same_outcome(scenario: Scenario, stress: Stress, rule: Rule, number: In
   }
 }
 
+// Leaving more fish never counts against a rule.
+pub proof fn more_fish_never_count_against_a_rule(
+  scenario: Scenario,
+  stress: Stress,
+  gentle: Rule,
+  hard: Rule,
+  number: Int,
+) {
+  require scenario.rebuild_years <= scenario.years, 1 <= number <= scenario.trials
+
+  claim if history(scenario, stress, gentle, number) returns more
+      and history(scenario, stress, hard, number) returns fewer
+      and (every at in 0..scenario.years { more[at].breeding_at_end >= fewer[at].breeding_at_end })
+      and has_collapsed(scenario, stress, gentle, number)
+      and outcome(scenario, stress, hard, number) returns ended {
+    ended.has_collapsed
+  }
+}
+
 // A depleted stock that's first back at the danger level at the end of year `back`, no later than
 // the deadline, and never drops below it again, hasn't collapsed.
 pub proof fn a_rebuilt_stock_has_not_collapsed(
