@@ -1,17 +1,14 @@
 # Notes
 
 ## Open questions about the spec
-- **Should `rebuild_years` also excuse a fall before the deadline?** It excuses only a stock that
-  started low and is *still* low. One that starts at or above the danger level, or gets back to it,
-  and then falls below it has collapsed, even before the deadline (rule 3). So a stock that touches
-  the level early and slips back does worse than one that stays low until the deadline.
+None.
 
 ## Rules that must always hold
 1. A rule sees only surveys that are already published, and never the true stock.
 2. The catch at any age never exceeds the fish present, and a year's catch never exceeds its quota.
-3. A trial counts as one collapse if the breeding stock ever fell dangerously low, however often it
-   fell and even if it recovered, or if it's still low at the end of year `rebuild_years`. Otherwise
-   it counts as none.
+3. A trial counts as one collapse if any year that's judged ends below the danger level, however
+   many do and even if the stock recovers. Otherwise it counts as none. A stock that starts below
+   the level is judged from the end of year `rebuild_years` on, and any other from year 1.
 4. A rule is ranked exactly when it's within the unstressed limit and every stress's limit.
 5. The comparison is fair: every rule meets the same breeding years and the same survey errors,
    stressed or not, and its results don't depend on which other rules or stresses I list.
@@ -30,6 +27,9 @@
 14. More years to rebuild never give a rule more collapses.
 15. `rebuild_years` changes no survey, quota, catch or trace. The rebuilding years count toward the
     catch figures like any others.
+16. Leaving more fish never counts against a rule. Of two rules in the same trial, under the same
+    stress, if one's breeding stock ends every year at least as large as the other's, it collapses
+    only if the other does.
 
 ## Other rules
 - The collapse limit is a share of the trials. A rule exactly at the limit is ranked.

@@ -29,8 +29,8 @@ Excluded, for collapsing too often:
 - **Poor trial:** the tenth percentile of the trials' average catches.
 - **Swing:** the average change in catch from one year to the next, over the average catch.
 - **Quota caught:** below 100%, the rule promised fish that the fleet couldn't catch.
-- **Collapses:** the number of trials in which the breeding stock ever fell below the danger level,
-  or started below it and wasn't [rebuilt in time](#rebuilding-a-depleted-stock).
+- **Collapses:** the number of trials in which a year ended with the breeding stock below the danger
+  level. A stock that starts below it may be given [time to rebuild](#rebuilding-a-depleted-stock).
 
 The count of collapses is itself a sample, so run more trials when a rule is near the limit. The
 winner above is excluded by the first of these commands. The second prints trial 3 as CSV, with the
@@ -107,13 +107,14 @@ the rules that rebuild it by a set year, give that year as `rebuild_years`:
 "collapse": { "below": { "share_of_unfished": 0.15 }, "limit": 0.05, "rebuild_years": 12 },
 ```
 
-Now "Ramp to 15%" and "Keep 70,000 t" are ranked, with 36 and 12 collapses. Being still low at the
+Now "Ramp to 15%" and "Keep 70,000 t" are ranked, with 36 and 12 collapses. Being low at the
 end of years 1 to 11 isn't held against a rule, but being low at the end of year 12, or of any later
 year, is a collapse. Exactly at the level is enough, and the deadline is the same under each stress.
 
-- It doesn't excuse a fall. Once the stock has been at the danger level or above, any year that ends
-  below it is a collapse, even before the deadline. So the setting does nothing for a stock that
-  doesn't start low.
+- **A stock that starts below the danger level is judged only from the end of year `rebuild_years`
+  on.** No earlier year counts against it, however low, and even if it reached the level and slipped
+  back. The report doesn't show how low it went in those years, but `--trace` does.
+- A stock that starts at or above the level is judged from year 1, whatever `rebuild_years` is.
 - It changes no survey, quota, catch or trace. The rebuilding years count toward the catch figures
   like any others.
 - It's a whole number from 1 to the last year that's run, counting `--years`. Anything else is a
@@ -221,16 +222,16 @@ Proved, for every study that finishes, unstressed and under each stress:
 
 **A trial counts at most once as a collapse.**
 - A rule's collapses are the number of its trials in which some year ended with the breeding stock
-  below the danger level. A year before `rebuild_years` is excused, but only if the stock has been
-  below that level ever since the start.
+  below the danger level. A year before `rebuild_years` is excused, but only if the stock started
+  below that level.
+- Leaving more fish never counts against a rule. Of two rules in the same trial, under the same
+  stress, if one's breeding stock ends every year at least as large as the other's, it collapses
+  only if the other does.
 
-**A depleted stock has until its deadline to first reach the danger level.**
-- One that's back at the danger level by the deadline, and never drops below it again, hasn't
-  collapsed.
+**A depleted stock is judged only from its deadline on.**
+- One that isn't low at the deadline or later hasn't collapsed, whatever happened before.
 - A stock that's low at the deadline or later has collapsed.
-- So has one that falls from the danger level or above, even before the deadline. A rule that lets
-  the stock reach the level early and slip back can therefore be excluded, while one that fishes
-  harder and keeps it low for longer is ranked.
+- A stock that doesn't start low has collapsed if any year ends below the danger level.
 - More years to rebuild never give a rule more collapses. They change none of its other figures, and
   no survey, quota or catch of any trial.
 

@@ -834,16 +834,19 @@ test "a stock that doesn't start low isn't said to be rebuilding" with scenarios
   })
 }
 
-test "rebuild_years doesn't excuse a healthy stock's fall, or a rebuilt one's" with scenarios {
+test "under a stress too, an early fall is excused only if the stock started low" with scenarios {
+  (fish, verdict) = each(
+    (16, " yes  Closed                  0               0   0.0%             -          0\n"),
+    (128, "  no  Closed                  0               0   0.0%             -          1\n"),
+  )
+
   // Either stock is above the level after year 3, and below it after year 4 alone.
   stress = `{ "name": "Die-off", "survival_times": 0.5, "from_year": 4, "to_year": 4 }`
-  source = with_stresses(rebuilding_stock(closed, "5", fish: each(16, 128)), stress)
+  source = with_stresses(rebuilding_stock(closed, "5", fish: fish), stress)
   with_tool(() => {
     ends = column(traced_rows("- --trace 1 --stress Die-off", source), 8)
     expect ends[2..].map(tonnes => tonnes < 100.0) == [false, true, false]
-    expect run_command("-", input: source).stdout.ends_with(
-      "  no  Closed                  0               0   0.0%             -          1\n"
-    )
+    expect run_command("-", input: source).stdout.ends_with(verdict)
   })
 }
 

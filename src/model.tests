@@ -102,10 +102,6 @@ pub fn add_trial(
   for at in 1..catches.size { totals.change += (catches[at] - catches[at - 1]).abs() }
 
   is_low = truths.map(tonnes => tonnes < scenario.danger_tonnes)
-  var has_fallen = false
-  for year in 1..is_low.size {
-    if is_low[year] and not is_low[year - 1] { has_fallen = true }
-  }
-
-  if has_fallen or is_low[scenario.rebuild_years] { totals.collapses += 1 }
+  first_judged = if is_low[0] { scenario.rebuild_years } else { 1 }
+  if is_low[first_judged..].has(true) { totals.collapses += 1 }
 }

@@ -19,20 +19,16 @@ pub data Score {
 
 fn mean(amounts: [F64]) -> Amount { checked(amounts.sum() / F64(amounts.size)) }
 
-// A low year is excused only if it's before the deadline, and the stock has been low from the
-// start.
+// A stock that starts low is judged from its deadline on, and any other from year 1.
 fn collapses_in(years: [Year], danger_tonnes: Amount, rebuild_years: Count) -> Bool {
   require rebuild_years <= years.size
 
   claim result == any at, year in years {
     year.breeding_at_end < danger_tonnes
-      and (at + 1 >= rebuild_years
-        or any earlier in 0..=at { years[earlier].breeding_at_start >= danger_tonnes })
+      and (at + 1 >= rebuild_years or years[0].breeding_at_start >= danger_tonnes)
   }
 
-  before_deadline = years[..rebuild_years - 1]
-  excused = before_deadline.find_where(year => year.breeding_at_start >= danger_tonnes)
-    else before_deadline.size
+  excused = if years[0].breeding_at_start < danger_tonnes { rebuild_years - 1 } else { 0 }
   years[excused..].any(year => year.breeding_at_end < danger_tonnes)
 }
 

@@ -42,10 +42,14 @@ test "a depleted stock has until the deadline to get back to the danger level" {
   expect collapses_by_year_3([50.0, 60.0, 70.0, 500.0, 99.0, 500.0])
 }
 
-test "a fall from the danger level or above is a collapse, even before the deadline" {
+test "a stock that doesn't start low is judged from year 1" {
   expect collapses_by_year_3([100.0, 99.0, 500.0, 500.0])
   expect collapses_by_year_3([500.0, 500.0, 99.0, 500.0])
-  expect collapses_by_year_3([50.0, 100.0, 99.0, 500.0])
+}
+
+test "no year before the deadline counts against a stock that starts low" {
+  expect not collapses_by_year_3([50.0, 100.0, 99.0, 500.0])
+  expect not collapses_by_year_3([99.0, 500.0, 0.0, 100.0])
 }
 
 // A breeding stock in steps of 50 t, so that it's below, at or above the danger level.

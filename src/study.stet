@@ -32,6 +32,10 @@ pub fn history(scenario: Scenario, stress: Stress, rule: Rule, number: Int) -> L
 
   spec start = scenario.fishery.start
   claim if succeeds {
+    result[0].breeding_at_start == breeding_weight(start.ages, start.fish)
+  }
+
+  claim if succeeds {
     every at, year in result {
       year.breeding_at_end
         == breeding_weight(start.ages, fish_after(start, stress, result[..at + 1]))
@@ -285,9 +289,10 @@ pub proof fn more_fish_never_count_against_a_rule(
   claim if history(scenario, stress, gentle, number) returns more
       and history(scenario, stress, hard, number) returns fewer
       and (every at in 0..scenario.years { more[at].breeding_at_end >= fewer[at].breeding_at_end })
-      and has_collapsed(scenario, stress, gentle, number)
-      and outcome(scenario, stress, hard, number) returns ended {
-    ended.has_collapsed
+      and outcome(scenario, stress, gentle, number) returns with_more
+      and outcome(scenario, stress, hard, number) returns with_fewer
+      and with_more.has_collapsed {
+    with_fewer.has_collapsed
   }
 }
 
@@ -310,9 +315,33 @@ pub proof fn a_rebuilt_stock_has_not_collapsed(
       }) {
     not ended.has_collapsed
   }
+
+  if history(scenario, stress, rule, number) returns years {
+    prove years[0].breeding_at_start == breeding_after(scenario.fishery.start, stress, years[..0])
+  }
 }
 
-// Time to rebuild never hides a fall from the danger level, or a stock that misses its deadline.
+// No year before the deadline counts against a stock that starts low, whatever happens in it.
+pub proof fn a_depleted_stock_is_judged_from_its_deadline(
+  scenario: Scenario,
+  stress: Stress,
+  rule: Rule,
+  number: Int,
+) {
+  require scenario.rebuild_years <= scenario.years, 1 <= number <= scenario.trials
+
+  claim if history(scenario, stress, rule, number) returns years
+      and outcome(scenario, stress, rule, number) returns ended
+      and years[0].breeding_at_start < scenario.danger_tonnes
+      and (every at in scenario.rebuild_years - 1..scenario.years {
+        years[at].breeding_at_end >= scenario.danger_tonnes
+      }) {
+    not ended.has_collapsed
+  }
+}
+
+// Time to rebuild never hides a low year of a stock that didn't start low, or one at the deadline
+// or later.
 pub proof fn rebuilding_hides_no_collapse(
   scenario: Scenario,
   stress: Stress,
@@ -326,7 +355,7 @@ pub proof fn rebuilding_hides_no_collapse(
   claim if history(scenario, stress, rule, number) returns years
       and outcome(scenario, stress, rule, number) returns ended
       and years[at].breeding_at_end < scenario.danger_tonnes
-      and (years[at].breeding_at_start >= scenario.danger_tonnes
+      and (years[0].breeding_at_start >= scenario.danger_tonnes
         or at + 1 >= scenario.rebuild_years) {
     ended.has_collapsed
   }

@@ -33,7 +33,7 @@ pub spec fn breeding_after(start: Stock, stress: Stress, years: [Year]) -> F64 {
 }
 
 // The mature fish weighed less than the danger level at the end of one of these years, and either
-// their time to rebuild was up, or they had been at that level before.
+// their time to rebuild was up, or they hadn't started below that level.
 pub spec fn fell_low(
   start: Stock,
   stress: Stress,
@@ -43,9 +43,8 @@ pub spec fn fell_low(
 ) -> Bool {
   any at in 0..years.size {
     breeding_after(start, stress, years[..at + 1]) < danger_tonnes
-      and (at + 1 >= rebuild_years or any earlier in 0..=at {
-        breeding_after(start, stress, years[..earlier]) >= danger_tonnes
-      })
+      and (at + 1 >= rebuild_years
+        or stock.breeding_weight(start.ages, start.fish) >= danger_tonnes)
   }
 }
 
