@@ -957,3 +957,63 @@ test "but it has collapsed if it has slipped back at its deadline" with scenario
       == CommandResult { stdout: expected + both_collapse }
   })
 }
+
+test "a closed fishery that starts at the danger level isn't collapsed by rounding" with scenarios {
+  source = cod_with_quotas([0])
+    .replace(`unfished": 0.5`, `unfished": 0.17`)
+    .replace(`unfished": 0.15`, `unfished": 0.17`)
+  with_tool(() => {
+    expect verdicts(run_command("-", input: source).stdout) == ["1: 0 t, 2"]
+  })
+}
+
+test "but a small catch from such a stock is a collapse" with scenarios {
+  source = cod_with_quotas([0, 100])
+    .replace(`unfished": 0.5`, `unfished": 0.17`)
+    .replace(`unfished": 0.15`, `unfished": 0.17`)
+    .replace(`"cv": 0.4`, `"cv": 0`)
+    .replace(`"chance": 0.1`, `"chance": 0`)
+  with_tool(() => {
+    report = run_command("- --years 5 --trials 1", input: source).stdout
+    expect verdicts(report) == ["1: 0 t, 0", "-: 100 t, 1"]
+    expect not report.contains("starts below")
+  })
+}
+
+test "a stock that starts within a billionth of the danger level doesn't start low" with scenarios {
+  source = stock_with_a_gap(adults: 100, rebuild_years: 4)
+    .replace(`"tonnes": 100 `, `"tonnes": 100.00000001 `)
+  expected = """
+    1 trial of 6 years, seed 1
+    Breeding stock: 100 t at the start, 200 t if unfished
+    Collapse: any year that ends below 100 t
+    Limit: at most 0 of 1 trial may collapse
+
+    """
+  with_tool(() => {
+    expect run_command("-", input: source) == CommandResult { stdout: expected + both_collapse }
+  })
+}
+
+test "a stock that's short by more than a billionth starts low, and collapses" with scenarios {
+  source = one_age(closed, fish: 100, recruits: 50, quota: 0)
+    .replace(`"tonnes": 100 `, `"tonnes": 100.000001 `)
+  expected = """
+    1 trial of 3 years, seed 1
+    Breeding stock: 100 t at the start, 100 t if unfished
+    Collapse: any year that ends below 100 t
+    Limit: at most 0 of 1 trial may collapse
+    The stock starts below that level, so it has only the first year to get above it.
+
+    No rule stays within the collapse limit.
+
+    Rank  Rule    Average catch (t)  Poor trial (t)  Swing  Quota caught  Collapses
+
+    Excluded, for collapsing too often:
+       -  Closed                  0               0   0.0%             -          1
+
+    """
+  with_tool(() => {
+    expect run_command("- --years 3", input: source) == CommandResult { stdout: expected }
+  })
+}
