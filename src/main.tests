@@ -1017,3 +1017,51 @@ test "a stock that's short by more than a billionth starts low, and collapses" w
     expect run_command("- --years 3", input: source) == CommandResult { stdout: expected }
   })
 }
+
+type Percent = Int where 1 <= it <= 100
+
+test "no stock that stays at its danger level is collapsed by rounding" (
+  share: Percent,
+  extra_recruits: u32,
+) with scenarios {
+  // The first year's recruits don't breed yet, so the stock should end that year as it began.
+  source = cod_with_quotas([0])
+    .replace("20000000", "{20_000_000 + Int(extra_recruits)}")
+    .replace(`unfished": 0.5`, "unfished\": {share}e-2")
+    .replace(`unfished": 0.15`, "unfished\": {share}e-2")
+  with_tool(() => {
+    report = run_command("- --years 1 --trials 1", input: source).stdout
+    expect verdicts(report) == ["1: 0 t, 0"] and not report.contains("starts below")
+  })
+}
+
+// Parts of the danger level in 10^11, so that 100 is a billionth.
+type Shortfall = Int where -300 <= it <= 300
+
+test "every comparison with the danger level allows a billionth, and no more" (
+  drawn: Shortfall,
+  size: u16,
+) with scenarios {
+  // Each stock is a whole number of tonnes, so that a shortfall of just a billionth is exact.
+  shortfall = each(drawn, 100, 101)
+  level = (1 + Int(size)) * 100_000_000_000
+  tonnes = level - (1 + Int(size)) * shortfall
+  is_low = shortfall > 100
+
+  // No fish outlives its year, so each year ends with just its recruits.
+  source = one_age(closed, fish: tonnes, recruits: level, quota: 0)
+    .replace(`"survival": 0.5`, `"survival": 0`)
+    .replace(`"tonnes": 100 `, "\"tonnes\": {level} ")
+  ends_short = source
+    .replace("[{tonnes}]", "[{level}]")
+    .replace("\"max_recruits\": {level}", "\"max_recruits\": {tonnes}")
+
+  // A poor first year is excused only if the stock started low.
+  poor_year = with_stresses(source, `{ "name": "Poor", "to_year": 1, "recruits_times": 0.5 }`)
+    .replace(`"limit": 0 `, `"limit": 0, "rebuild_years": 2 `)
+  with_tool(() => {
+    expect run_command("-", input: source).stdout.contains("starts below") == is_low
+    expect run_command("-", input: ends_short).stdout.contains("Excluded") == is_low
+    expect run_command("- --years 2", input: poor_year).stdout.contains("Excluded") != is_low
+  })
+}
