@@ -30,6 +30,8 @@ None.
 16. Leaving more fish never counts against a rule. Of two rules in the same trial, under the same
     stress, if one's breeding stock ends every year at least as large as the other's, it collapses
     only if the other does.
+17. A stock is below the danger level only if it's short by more than a billionth of that level,
+    wherever the two are compared.
 
 ## Other rules
 - The collapse limit is a share of the trials. A rule exactly at the limit is ranked.
@@ -39,9 +41,6 @@ None.
 - The user gives the opening quota. It's never worked out from the stock.
 - `rebuild_years` is accepted for a stock that doesn't start below the danger level, and changes
   nothing there. It's still a mistake if it's after the last year.
-- A breeding stock exactly at the danger level hasn't collapsed.
-- The danger level makes no allowance for rounding. With no breeding noise and a danger level of the
-  whole unfished stock, rounding alone can make a closed fishery collapse.
 - A collapse doesn't end a trial, and the years after it count toward the catch.
 - Swing is 0 if there's one year or no catch. The step from the opening quota isn't part of it.
 - `max_change` starts from the opening quota, and applies to a fixed rule too. So does

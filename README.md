@@ -97,6 +97,9 @@ it can, from each age in proportion to its catchability. Then natural deaths fol
 grow a year older, and the recruits join the youngest age. The breeding stock, which is the weight
 of the mature fish, is then compared with the danger level.
 
+To allow for rounding, a stock is below the danger level only if it's short by more than a billionth
+of that level. That goes for its start as well as for each year's end.
+
 ## Rebuilding a depleted stock
 A stock that starts below the danger level has, by default, only the first year to get back to it.
 Start the first example at 10% of unfished, and every rule collapses in all 1,000 trials. To find
@@ -227,6 +230,9 @@ Proved, for every study that finishes, unstressed and under each stress:
 - Leaving more fish never counts against a rule. Of two rules in the same trial, under the same
   stress, if one's breeding stock ends every year at least as large as the other's, it collapses
   only if the other does.
+- A stock at or above the danger level is never counted as below it. One that's short by at most
+  0.999 billionths isn't either, and one that's short by 1.001 billionths or more is. The proof of
+  those two figures is for levels from a milligram, and weights up to 10^20 t.
 
 **A depleted stock is judged only from its deadline on.**
 - One that isn't low at the deadline or later hasn't collapsed, whatever happened before.
@@ -260,9 +266,6 @@ Proved, for every study that finishes, unstressed and under each stress:
 The proofs show that the program follows its formulas, and not that those suit a real stock. Nothing
 has been compared with another fisheries tool.
 
-"Below the danger level" means the weight as it's computed, with no allowance for rounding. So a
-stock that starts exactly at the level can collapse in every trial by rounding alone, even unfished.
-
 Only tested:
 - Reading the scenario and the options, which includes a stress's defaults, finding the stress that
   `--stress` names, refusing a setting that's out of range, and that a sound scenario is run and not
@@ -270,6 +273,7 @@ Only tested:
 - The breeding curves and the unfished stock, and so any start or danger level that's a share of it.
 - That each trial and each seed has different luck, and that the noise and the good years have the
   averages, spread and persistence that were asked for.
+- That the allowance for rounding ends at exactly a billionth.
 - The figures for a poor trial, swing and quota caught.
 - Printing the report and the trace, and the exit codes. One test works out the report's whole table
   from the traces of its trials, and another compares studies with a plain model.

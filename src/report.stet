@@ -1,6 +1,7 @@
 // The comparison, as text for people.
 import unicode { Align }
 import ./amounts { Amount }
+import ./danger { is_low }
 import ./ranking { Limit, Ranking, StressScore }
 import ./scenario { Scenario, StressTest }
 import ./scores { Score }
@@ -36,7 +37,7 @@ fn introduction(scenario: Scenario) -> List<Text> {
     "Collapse: any year that ends below {tonnes(scenario.danger_tonnes)} t",
     limit_line(scenario.limit, scenario.trials),
   ]
-  if start < scenario.danger_tonnes {
+  if is_low(start, scenario.danger_tonnes) {
     years = if scenario.rebuild_years == 1 {
       "year"
     } else {

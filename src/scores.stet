@@ -1,6 +1,7 @@
 // Boils each trial down to an outcome, and a rule's outcomes down to a score.
 import sorted
 import ./amounts { Amount, checked }
+import ./danger { is_low }
 import ./surveys { Count }
 import ./trial { Year }
 
@@ -24,12 +25,12 @@ fn collapses_in(years: [Year], danger_tonnes: Amount, rebuild_years: Count) -> B
   require rebuild_years <= years.size
 
   claim result == any at, year in years {
-    year.breeding_at_end < danger_tonnes
-      and (at + 1 >= rebuild_years or years[0].breeding_at_start >= danger_tonnes)
+    is_low(year.breeding_at_end, danger_tonnes)
+      and (at + 1 >= rebuild_years or not is_low(years[0].breeding_at_start, danger_tonnes))
   }
 
-  excused = if years[0].breeding_at_start < danger_tonnes { rebuild_years - 1 } else { 0 }
-  years[excused..].any(year => year.breeding_at_end < danger_tonnes)
+  excused = if is_low(years[0].breeding_at_start, danger_tonnes) { rebuild_years - 1 } else { 0 }
+  years[excused..].any(year => is_low(year.breeding_at_end, danger_tonnes))
 }
 
 pub fn Outcome.of(years: [Year], danger_tonnes: Amount, rebuild_years: Count) -> Outcome {

@@ -1,5 +1,6 @@
 // Runs every rule through every trial, unstressed and under each stress, and compares them.
 import parallel
+import ./danger { a_smaller_stock_is_low_too, is_low }
 import ./luck
 import ./quota_rules { Rule }
 import ./ranking {
@@ -32,13 +33,15 @@ pub fn history(scenario: Scenario, stress: Stress, rule: Rule, number: Int) -> L
 
   spec start = scenario.fishery.start
   claim if succeeds {
-    result[0].breeding_at_start == breeding_weight(start.ages, start.fish)
+    identical(result[0].breeding_at_start, breeding_weight(start.ages, start.fish))
   }
 
   claim if succeeds {
     every at, year in result {
-      year.breeding_at_end
-        == breeding_weight(start.ages, fish_after(start, stress, result[..at + 1]))
+      identical(
+        year.breeding_at_end,
+        breeding_weight(start.ages, fish_after(start, stress, result[..at + 1])),
+      )
     }
   }
 
@@ -70,8 +73,7 @@ fn outcome(scenario: Scenario, stress: Stress, rule: Rule, number: Int) -> Outco
   // Matching each year's figures to the true stock first keeps the proof about collapses quick.
   spec start = scenario.fishery.start
   prove every at, year in years {
-    year.breeding_at_start == breeding_after(start, stress, years[..at])
-      and year.breeding_at_end == breeding_after(start, stress, years[..at + 1])
+    identical(year.breeding_at_end, breeding_after(start, stress, years[..at + 1]))
   }
 
   Outcome.of(years, scenario.danger_tonnes, scenario.rebuild_years)
@@ -294,6 +296,19 @@ pub proof fn more_fish_never_count_against_a_rule(
       and with_more.has_collapsed {
     with_fewer.has_collapsed
   }
+
+  level = scenario.danger_tonnes
+  if history(scenario, stress, gentle, number) returns more
+      and history(scenario, stress, hard, number) returns fewer
+      and (every at in 0..scenario.years {
+        more[at].breeding_at_end >= fewer[at].breeding_at_end
+      }) {
+    prove every at in 0..scenario.years {
+      if is_low(more[at].breeding_at_end, level) { is_low(fewer[at].breeding_at_end, level) }
+    } by {
+      a_smaller_stock_is_low_too(more[at].breeding_at_end, fewer[at].breeding_at_end, level)
+    }
+  }
 }
 
 // A depleted stock that's first back at the danger level at the end of year `back`, no later than
@@ -310,14 +325,19 @@ pub proof fn a_rebuilt_stock_has_not_collapsed(
   claim if history(scenario, stress, rule, number) returns years
       and outcome(scenario, stress, rule, number) returns ended
       and (every year in 0..=years.size {
-        (breeding_after(scenario.fishery.start, stress, years[..year]) < scenario.danger_tonnes)
-          == (year < back)
+        is_low(
+          breeding_after(scenario.fishery.start, stress, years[..year]),
+          scenario.danger_tonnes,
+        ) == (year < back)
       }) {
     not ended.has_collapsed
   }
 
   if history(scenario, stress, rule, number) returns years {
-    prove years[0].breeding_at_start == breeding_after(scenario.fishery.start, stress, years[..0])
+    prove identical(
+      years[0].breeding_at_start,
+      breeding_after(scenario.fishery.start, stress, years[..0]),
+    )
   }
 }
 
@@ -332,9 +352,9 @@ pub proof fn a_depleted_stock_is_judged_from_its_deadline(
 
   claim if history(scenario, stress, rule, number) returns years
       and outcome(scenario, stress, rule, number) returns ended
-      and years[0].breeding_at_start < scenario.danger_tonnes
+      and is_low(years[0].breeding_at_start, scenario.danger_tonnes)
       and (every at in scenario.rebuild_years - 1..scenario.years {
-        years[at].breeding_at_end >= scenario.danger_tonnes
+        not is_low(years[at].breeding_at_end, scenario.danger_tonnes)
       }) {
     not ended.has_collapsed
   }
@@ -354,8 +374,8 @@ pub proof fn rebuilding_hides_no_collapse(
 
   claim if history(scenario, stress, rule, number) returns years
       and outcome(scenario, stress, rule, number) returns ended
-      and years[at].breeding_at_end < scenario.danger_tonnes
-      and (years[0].breeding_at_start >= scenario.danger_tonnes
+      and is_low(years[at].breeding_at_end, scenario.danger_tonnes)
+      and (not is_low(years[0].breeding_at_start, scenario.danger_tonnes)
         or at + 1 >= scenario.rebuild_years) {
     ended.has_collapsed
   }

@@ -1,5 +1,7 @@
 // What a trial's years have to say about the true stock. Only claims use this module.
+import ./amounts { Amount }
 import ./breeding { Curve }
+import ./danger { is_low }
 import ./luck { YearLuck }
 import ./stock { Age, Stock }
 import ./stresses { Stress }
@@ -32,19 +34,19 @@ pub spec fn breeding_after(start: Stock, stress: Stress, years: [Year]) -> F64 {
   stock.breeding_weight(start.ages, fish_after(start, stress, years))
 }
 
-// The mature fish weighed less than the danger level at the end of one of these years, and either
-// their time to rebuild was up, or they hadn't started below that level.
+// The mature fish were below the danger level at the end of one of these years, and either their
+// time to rebuild was up, or they hadn't started below that level.
 pub spec fn fell_low(
   start: Stock,
   stress: Stress,
   years: [Year],
-  danger_tonnes: F64,
+  danger_tonnes: Amount,
   rebuild_years: Int,
 ) -> Bool {
   any at in 0..years.size {
-    breeding_after(start, stress, years[..at + 1]) < danger_tonnes
+    is_low(breeding_after(start, stress, years[..at + 1]), danger_tonnes)
       and (at + 1 >= rebuild_years
-        or stock.breeding_weight(start.ages, start.fish) >= danger_tonnes)
+        or not is_low(stock.breeding_weight(start.ages, start.fish), danger_tonnes))
   }
 }
 
