@@ -5,6 +5,10 @@ come by chance, and the rules see only noisy, late surveys. It ranks the rules b
 and excludes those under which the stock collapses more often than you allow, whether your
 assumptions are right or are wrong in the ways that you list as [stresses](#stresses).
 
+**In this model fish breed before they're caught, so it understates the risk for a stock that's
+fished before it breeds,** such as salmon or squid. For those, it can rank a quota that lands every
+adult first, and call it as safe as closing the fishery.
+
     stet build -o tmp/quota
     tmp/quota examples/cod.json
 

@@ -1065,3 +1065,20 @@ test "every comparison with the danger level allows a billionth, and no more" (
     expect run_command("- --years 2", input: poor_year).stdout.contains("Excluded") != is_low
   })
 }
+
+// README.md warns of this.
+test "fish breed before they're caught, so landing every salmon looks safe" with scenarios {
+  (before, some(rest)) =
+    cod_with_quotas([0, 1_000_000]).cut_text(`"ages"`) else panic("it has ages")
+  after = rest.cut_text("],").1 else panic("something follows the ages")
+  ages = `
+    "ages": [
+      { "survival": 0.3, "weight_kg": 0.1, "maturity": 0, "catchability": 0 },
+      { "survival": 0, "weight_kg": 2, "maturity": 1, "catchability": 1 }
+    ],
+    `
+  source = before + ages + after.replace(`"bend_tonnes": 25000`, `"bend_tonnes": 2000`)
+  with_tool(() => {
+    expect verdicts(run_command("-", input: source).stdout) == ["1: 1000000 t, 2", "2: 0 t, 2"]
+  })
+}
