@@ -1082,3 +1082,38 @@ test "fish breed before they're caught, so landing every salmon looks safe" with
     expect verdicts(run_command("-", input: source).stdout) == ["1: 1000000 t, 2", "2: 0 t, 2"]
   })
 }
+
+test "a quota that's only just missed isn't shown as all caught" with scenarios {
+  rules = `
+    { "name": "Fixed 1,000 t", "method": { "type": "fixed", "tonnes": 1000 } },
+    { "name": "A little over", "method": { "type": "fixed", "tonnes": 1000.25 } },
+    { "name": "Fixed 1,500 t", "method": { "type": "fixed", "tonnes": 1500 } }
+    `
+  source = one_age(rules, fish: 1000, recruits: 1000, quota: 0)
+  expected = """
+    1 trial of 4 years, seed 1
+    Breeding stock: 1,000 t at the start, 2,000 t if unfished
+    Collapse: any year that ends below 100 t
+    Limit: at most 0 of 1 trial may collapse
+
+    Rank  Rule           Average catch (t)  Poor trial (t)  Swing  Quota caught  Collapses
+       1  Fixed 1,000 t              1,000           1,000   0.0%        100.0%          0
+       2  A little over              1,000           1,000   0.0%         99.9%          0
+       3  Fixed 1,500 t              1,000           1,000   0.0%         66.7%          0
+
+    """
+  with_tool(() => {
+    expect run_command("- --years 4", input: source) == CommandResult { stdout: expected }
+  })
+}
+
+test "nor is one that's missed in a few of the example's trials" with scenarios {
+  source = cod.utf8() else panic("the example is text")
+  with_tool(() => {
+    rows = traced_rows("- --trace 650", source).filter(row => row[0] == "Ramp to 15%, steadied")
+    expect (whole(column(rows, 6)[29]), whole(column(rows, 5)[29])) == ("16,133", "22,999")
+    expect run_command("-", input: source).stdout.ends_with(
+      "Ramp to 15%, steadied             10,049           8,160  21.4%         99.9%         65\n"
+    )
+  })
+}
