@@ -1117,3 +1117,41 @@ test "nor is one that's missed in a few of the example's trials" with scenarios 
     )
   })
 }
+
+type Halvings = Int where 0 <= it <= 53
+type Few = Int where 1 <= it <= 20
+
+test "every table shows 100.0% exactly if its traces landed every quota" (
+  halvings: Halvings,
+  year: Few,
+  years_after: Few,
+  starts_short: Bool,
+) with scenarios {
+  // The stress takes anything from all of one year's 1,024 recruits to their last digit. The stock
+  // may start short by as much, so that the unstressed table is tried too.
+  kept = 1.0 - 0.5.powi(halvings)
+  rules = `
+    { "name": "All", "method": { "type": "fixed", "tonnes": 1024 } },
+    { "name": "Half", "method": { "type": "fixed", "tonnes": 512 } }
+    `
+  stress =
+    "\{ \"name\": \"Dip\", \"from_year\": {year}, \"to_year\": {year}, \"recruits_times\": {kept} }"
+  source = with_stresses(one_age(rules, fish: 1024, recruits: 1024, quota: 0), stress)
+    .replace("[1024]", if starts_short { "[{1024.0 * kept}]" } else { "[1024]" })
+  options = "- --years {year + years_after}"
+  with_tool(() => {
+    lines = run_command(options, input: source).stdout.lines().map(line => line.words().list())
+    for name in ["All", "Half"] {
+      shown = lines.filter(words => words.get(1) == name).map(words => words[5])
+      for at, choice in ["", "--stress Dip"] {
+        rows = traced_rows("{options} --trace 1 {choice}", source).filter(row => row[0] == name)
+        share = column(rows, 6).sum() / column(rows, 5).sum()
+        is_all_landed = column(rows, 6) == column(rows, 5)
+        percent = if is_all_landed { 100.0 } else { min(share * 100.0, 99.9) }
+        expect (shown[at] == "100.0%") == is_all_landed
+        expect shown[at].trim_suffix("%").to_float() is some(figure)
+          and figure.is_near(percent, 0.050_001)
+      }
+    }
+  })
+}
