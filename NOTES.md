@@ -32,6 +32,7 @@ None.
     only if the other does.
 17. A stock is below the danger level only if it's short by more than a billionth of that level,
     wherever the two are compared.
+18. "Quota caught" never shows 100.0% for a rule that set a quota which wasn't landed in full.
 
 ## Other rules
 - The collapse limit is a share of the trials. A rule exactly at the limit is ranked.
@@ -42,6 +43,8 @@ None.
 - `rebuild_years` is accepted for a stock that doesn't start below the danger level, and changes
   nothing there. It's still a mistake if it's after the last year.
 - A collapse doesn't end a trial, and the years after it count toward the catch.
+- The allowance for rounding is only for the danger level. A catch that's short of its quota by any
+  amount holds "Quota caught" to 99.9%, in the table of the trials in which that happened.
 - Swing is 0 if there's one year or no catch. The step from the opening quota isn't part of it.
 - `max_change` starts from the opening quota, and applies to a fixed rule too. So does
   `allow_rise_tonnes`, which lets a quota rise even if `max_change` is 0.

@@ -19,20 +19,22 @@ Collapse: any year that ends below 25,431 t
 Limit: at most 50 of 1,000 trials may collapse
 
 Rank  Rule                   Average catch (t)  Poor trial (t)  Swing  Quota caught  Collapses
-   1  Ramp to 15%                       10,767           8,756  40.3%        100.0%         49
+   1  Ramp to 15%                       10,767           8,756  40.3%         99.9%         49
    2  Take 12%                          10,608           8,907  22.7%        100.0%         12
-   3  Keep 70,000 t                      8,603           6,484  55.7%        100.0%         12
+   3  Keep 70,000 t                      8,603           6,484  55.7%         99.9%         12
    4  Fixed 8,000 t                      7,991           8,000   0.0%         99.9%         11
 
 Excluded, for collapsing too often:
    -  Fixed 12,000 t                     8,415           4,023   2.0%         70.1%        717
    -  Take 25%                          11,090           8,869  27.2%         99.5%        978
-   -  Ramp to 15%, steadied             10,049           8,160  21.4%        100.0%         65
+   -  Ramp to 15%, steadied             10,049           8,160  21.4%         99.9%         65
 ```
 
 - **Poor trial:** the tenth percentile of the trials' average catches.
 - **Swing:** the average change in catch from one year to the next, over the average catch.
-- **Quota caught:** below 100%, the rule promised fish that the fleet couldn't catch.
+- **Quota caught:** the share of all quota that was landed. It's 100.0% only if every year of every
+  trial landed its whole quota. Otherwise it's at most 99.9%: the rule promised fish that the fleet
+  couldn't catch.
 - **Collapses:** the number of trials in which a year ended with the breeding stock below the danger
   level. A stock that starts below it may be given [time to rebuild](#rebuilding-a-depleted-stock).
 
@@ -146,27 +148,27 @@ stress follows it. This is part of [the report](examples/cod_stressed.txt):
 ```
 Rank  Rule                   Average catch (t)  Poor trial (t)  Swing  Quota caught  Collapses
    1  Take 12%                          10,608           8,907  22.7%        100.0%         12
-   2  Keep 70,000 t                      8,603           6,484  55.7%        100.0%         12
+   2  Keep 70,000 t                      8,603           6,484  55.7%         99.9%         12
 
 Excluded, for collapsing too often:
    -  Fixed 12,000 t                     8,415           4,023   2.0%         70.1%        717
    -  Take 25%                          11,090           8,869  27.2%         99.5%        978
-   -  Ramp to 15%, steadied             10,049           8,160  21.4%        100.0%         65
+   -  Ramp to 15%, steadied             10,049           8,160  21.4%         99.9%         65
 
 Excluded, for collapsing too often under a stress:
    -  Fixed 8,000 t                      7,991           8,000   0.0%         99.9%         11
-   -  Ramp to 15%                       10,767           8,756  40.3%        100.0%         49
+   -  Ramp to 15%                       10,767           8,756  40.3%         99.9%         49
 
 Stress: Survey reads high
 Limit: at most 100 of 1,000 trials may collapse
 Safe  Rule                   Average catch (t)  Poor trial (t)  Swing  Quota caught  Collapses
  yes  Take 12%                          11,204           9,383  23.1%        100.0%         50
- yes  Keep 70,000 t                      9,798           7,585  53.3%        100.0%         64
+ yes  Keep 70,000 t                      9,798           7,585  53.3%         99.9%         64
   no  Fixed 12,000 t                     8,415           4,023   2.0%         70.1%        717
   no  Take 25%                          10,156           7,935  29.5%         98.4%      1,000
   no  Ramp to 15%, steadied             10,698           8,737  20.8%         99.9%        267
  yes  Fixed 8,000 t                      7,991           8,000   0.0%         99.9%         11
-  no  Ramp to 15%                       11,380           9,346  39.6%        100.0%        237
+  no  Ramp to 15%                       11,380           9,346  39.6%         99.9%        237
 ```
 
 The old winner, "Ramp to 15%", is out: it collapses in 237 trials if the survey reads high. "Fixed
@@ -227,6 +229,10 @@ Proved, for every study that finishes, unstressed and under each stress:
   proof stops at 1,000 ages, 10^20 fish of one age and 1,000 t for one fish. Past those limits
   nothing bounds the rounding, but the rest of this list still holds.
 
+**A missed quota is never rounded away.**
+- A rule's results record whether any year of any trial landed less than its quota. If one did, its
+  figure for quota caught isn't "100.0%". Putting that figure in each table is only tested.
+
 **A trial counts at most once as a collapse.**
 - A rule's collapses are the number of its trials in which some year ended with the breeding stock
   below the danger level. A year before `rebuild_years` is excused, but only if the stock started
@@ -278,7 +284,7 @@ Only tested:
 - That each trial and each seed has different luck, and that the noise and the good years have the
   averages, spread and persistence that were asked for.
 - That the allowance for rounding ends at exactly a billionth.
-- The figures for a poor trial, swing and quota caught.
+- The figures for a poor trial and swing, and for quota caught apart from the rule above.
 - Printing the report and the trace, and the exit codes. One test works out the report's whole table
   from the traces of its trials, and another compares studies with a plain model.
 

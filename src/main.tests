@@ -310,19 +310,22 @@ data Line { average_catch: F64, collapses: Int, words: Text }
 
 // Works out a rule's line from its rows in each of risky_cod's 11 trials of 12 years.
 fn line_from(name: Str, traces: [List<List<Text>>]) -> Line {
-  var averages = List<F64>(), change = 0.0, quota = 0.0, collapses = 0
+  var averages = List<F64>(), change = 0.0, quota = 0.0, collapses = 0, most_caught = 1.0
   for all_rows in traces {
     rows = all_rows.filter(row => row[0] == name)
     catches = column(rows, 6)
     averages.push(catches.sum() / 12.0)
     for at in 1..12 { change += (catches[at] - catches[at - 1]).abs() / 11.0 }
     quota += column(rows, 5).sum() / 12.0
+    if catches != column(rows, 5) { most_caught = 0.999 }
     if column(rows, 8).any(tonnes => tonnes < 50_000.0) { collapses += 1 }
   }
 
   landed = averages.sum()
   poor = averages.sorted_by(average => average)[1]
-  shares = [change / landed, landed / quota].map(share => "{(share * 100.0).to_fixed(1)}%")
+  shares = [change / landed, min(landed / quota, most_caught)].map(
+    share => "{(share * 100.0).to_fixed(1)}%"
+  )
   Line {
     average_catch: landed / 11.0,
     collapses,

@@ -5,7 +5,13 @@ import ./quota_rules { Rule }
 import ./scenario { Scenario }
 import ./stresses { Stress }
 
-pub data Totals { landed: F64 = 0.0, change: F64 = 0.0, quota: F64 = 0.0, collapses: Int = 0 }
+pub data Totals {
+  landed: F64 = 0.0,
+  change: F64 = 0.0,
+  quota: F64 = 0.0,
+  fell_short: Bool = false,
+  collapses: Int = 0,
+}
 
 fn recruits(scenario: Scenario, tonnes: F64) -> F64 {
   curve = scenario.fishery.curve
@@ -84,6 +90,7 @@ pub fn add_trial(
     totals.quota += quota
 
     most = List.filled_by(ages.size, at => tonnes[at] * ages[at].catchability).sum()
+    if quota > most { totals.fell_short = true }
     effort = if most == 0.0 { 0.0 } else { min(quota / most, 1.0) }
     var next = List.filled(ages.size, 0.0), landed = 0.0
     next[0] = recruits(scenario, truths[year]) * luck[year].breeding

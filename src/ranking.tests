@@ -1,7 +1,16 @@
 import ./amounts { Amount }
 
 fn score(name: Str, average_catch: Amount, collapses: Size, swing: Amount = 0.0) -> Score {
-  Score { name, average_catch, poor_catch: 0.0, swing, quota_caught: none, collapses, trials: 100 }
+  Score {
+    name,
+    average_catch,
+    poor_catch: 0.0,
+    swing,
+    quota_caught: none,
+    fell_short: false,
+    collapses,
+    trials: 100,
+  }
 }
 
 fn names(cards: [Scorecard]) -> Text { cards.map(card => card.unstressed.name).join("") }

@@ -18,6 +18,15 @@ fn tonnes(amount: Amount) -> Text {
 
 fn percent(share: F64) -> Text { "{(share * 100.0).to_fixed(1)}%" }
 
+// Only a rule that landed every quota in full is shown as 100.0%.
+fn quota_caught(score: Score) -> Text {
+  claim if score.fell_short { result != "100.0%" }
+
+  share = score.quota_caught else return "-"
+  rounded = percent(share)
+  if score.fell_short and rounded == "100.0%" { "99.9%" } else { rounded }
+}
+
 fn limit_line(limit: Limit, trials: Size) -> Text {
   allowed = ranking.allowed_collapses(limit, trials)
   "Limit: at most {allowed.with_commas()} of {trials.with_noun("trial", "trials")} may collapse"
@@ -65,7 +74,7 @@ fn row(verdict: Str, score: Score) -> List<Text> {
     tonnes(score.average_catch),
     tonnes(score.poor_catch),
     percent(score.swing),
-    score.quota_caught.map(share => percent(share)) else "-",
+    quota_caught(score),
     score.collapses.with_commas(),
   ]
 }

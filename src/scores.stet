@@ -6,7 +6,13 @@ import ./surveys { Count }
 import ./trial { Year }
 
 // The amounts are yearly averages, in tonnes.
-pub data Outcome { landed: Amount, quota: Amount, change: Amount, has_collapsed: Bool }
+pub data Outcome {
+  landed: Amount,
+  quota: Amount,
+  change: Amount,
+  fell_short: Bool,
+  has_collapsed: Bool,
+}
 
 pub data Score {
   name: Text,
@@ -14,6 +20,7 @@ pub data Score {
   poor_catch: Amount,     // the tenth percentile of the trials' average catches
   swing: Amount,          // the average change from one year's catch to the next, over the average
   quota_caught: Amount?,  // the share of all quota that was landed, if any quota was set
+  fell_short: Bool,       // some quota wasn't landed in full, if only by too little to show above
   collapses: Size,
   trials: Size,
 }
@@ -44,11 +51,16 @@ pub fn Outcome.of(years: [Year], danger_tonnes: Amount, rebuild_years: Count) ->
     identical(result.landed, years.map(year => F64(year.landed)).sum() / F64(years.size))
   }
 
+  claim if succeeds {
+    result.fell_short == any year in years { year.landed < year.quota }
+  }
+
   changes = List.filled_by(years.size - 1, at => (years[at + 1].landed - years[at].landed).abs())
   Outcome {
     landed: mean(years.map(year => F64(year.landed))),
     quota: mean(years.map(year => F64(year.quota))),
     change: if changes.is_empty() { 0.0 } else { mean(changes) },
+    fell_short: years.any(year => year.landed < year.quota),
     has_collapsed: collapses_in(years, danger_tonnes, rebuild_years),
   }
 }
@@ -62,6 +74,10 @@ pub fn Score.of(name: Str, outcomes: [Outcome]) -> Score {
 
   claim if succeeds { result.collapses <= result.trials == outcomes.size }
   claim if succeeds { result.name == name }
+  claim if succeeds {
+    result.fell_short == any outcome in outcomes { outcome.fell_short }
+  }
+
   claim if succeeds {
     identical(
       result.average_catch,
@@ -80,6 +96,7 @@ pub fn Score.of(name: Str, outcomes: [Outcome]) -> Score {
     poor_catch,
     swing: if average_catch > 0.0 { checked(average_change / average_catch) } else { 0.0 },
     quota_caught: if average_quota > 0.0 { checked(average_catch / average_quota) } else { none },
+    fell_short: outcomes.any(outcome => outcome.fell_short),
     collapses: outcomes.count(outcome => outcome.has_collapsed),
     trials: outcomes.size,
   }

@@ -78,6 +78,7 @@ test "a score, worked out by hand" {
     poor_catch: 2.0,
     swing: 0.75,
     quota_caught: 0.25,
+    fell_short: true,
     collapses: 0,
     trials: 2,
   }

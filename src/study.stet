@@ -68,6 +68,11 @@ fn outcome(scenario: Scenario, stress: Stress, rule: Rule, number: Int) -> Outco
     )
   }
 
+  claim if succeeds {
+    result.fell_short
+      == any year in history(scenario, stress, rule, number) { year.landed < year.quota }
+  }
+
   years = history(scenario, stress, rule, number)
 
   // Matching each year's figures to the true stock first keeps the proof about collapses quick.
@@ -83,6 +88,12 @@ spec fn has_collapsed(scenario: Scenario, stress: Stress, rule: Rule, number: In
   1 <= number <= scenario.trials
     and outcome(scenario, stress, rule, number) returns ended
     and ended.has_collapsed
+}
+
+spec fn fell_short(scenario: Scenario, stress: Stress, rule: Rule, number: Int) -> Bool {
+  1 <= number <= scenario.trials
+    and outcome(scenario, stress, rule, number) returns ended
+    and ended.fell_short
 }
 
 spec fn landed_in(scenario: Scenario, stress: Stress, rule: Rule, number: Int) -> F64 {
@@ -127,6 +138,11 @@ fn score(scenario: Scenario, stress: Stress, rule: Rule) -> Score {
       range_list(0, scenario.trials).map(at => landed_in(scenario, stress, rule, at + 1)).sum()
         / F64(scenario.trials),
     )
+  }
+
+  // A quota that wasn't landed in full is noticed, whichever trial it's in.
+  claim if succeeds {
+    result.fell_short == any at in 0..scenario.trials { fell_short(scenario, stress, rule, at + 1) }
   }
 
   outcomes = all_outcomes(scenario, stress, rule)

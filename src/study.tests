@@ -99,6 +99,7 @@ fn expect_match_with_model(scenario: Scenario, stress: Stress) {
     actual = score(scenario, stress, rule)
     average_catch = totals.landed / (6.0 * 12.0)
     expect actual.collapses == totals.collapses
+    expect actual.fell_short == totals.fell_short
     expect actual.average_catch.is_near(average_catch, 1e-6)
     expect (actual.swing * average_catch).is_near(totals.change / (6.0 * 11.0), 1e-6)
     expect ((actual.quota_caught else 0.0) * totals.quota).is_near(totals.landed, 1e-4)
