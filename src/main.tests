@@ -1158,3 +1158,16 @@ test "every table shows 100.0% exactly if its traces landed every quota" (
     }
   })
 }
+
+test "a mistyped number of trials or years is refused, even with --trace" with scenarios {
+  source = one_age(closed, fish: 100, recruits: 50, quota: 0)
+  with_tool(() => {
+    expect run_command("- --trials 10000001 --trace 1", input: source) == CommandResult {
+      exit_code: 2,
+      stderr: "quota: --trials: can't be more than 10,000,000 (see --help)\n",
+    }
+
+    expect run_command("-", input: source.replace(`"years": 1`, `"years": 1000001`))
+      == CommandResult { exit_code: 1, stderr: "quota: years: can't be more than 1,000,000\n" }
+  })
+}
