@@ -1171,3 +1171,23 @@ test "a mistyped number of trials or years is refused, even with --trace" with s
       == CommandResult { exit_code: 1, stderr: "quota: years: can't be more than 1,000,000\n" }
   })
 }
+
+test "any size above its limit is refused with that limit, however it's given" (
+  excess: u16,
+  zeros: Few,
+) with scenarios {
+  (name, limit, line) =
+    each(("years", 1_000_000, `"years": 3`), ("trials", 10_000_000, `"trials": 4`))
+  size = "{limit + 1 + Int(excess)}{"0".repeat(each(0, zeros))}"
+  trace = each(" --trace 1", "")
+  bound = if size.to_int() is none { "must be from 1 to" } else { "can't be more than" }
+  reason = "{bound} {limit.with_commas()}"
+  source = calm_with(line, "\"{name}\": {size}")
+  mistake = CommandResult { exit_code: 1, stderr: "quota: {name}: {reason}\n" }
+  with_tool(() => {
+    expect run_command("calm.json --{name} {size}{trace}")
+      == CommandResult { exit_code: 2, stderr: "quota: --{name}: {reason} (see --help)\n" }
+    expect run_command("-{trace}", input: source) == mistake
+    expect run_command("- --{name} 2{trace}", input: source) == mistake
+  })
+}
