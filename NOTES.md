@@ -63,8 +63,8 @@ None.
 - Names are compared as they read. The kind or number of spaces, control or invisible characters and
   the way that an accent is typed don't make another name. Capitals and other alphabets do.
   `--stress` finds its stress in the same way.
-- Years and trials are limited only by memory, at about 65 bytes a trial, and 100 bytes a year for
-  each core. Over 2^48 of either is refused, but less than that can still use up the memory.
+- Too many years or trials in the scenario is a mistake even if an option replaces the number. The
+  two limits are separate, so a study that's near both is accepted, however long it would take.
 - `-` in place of the scenario's file reads standard input. A pipe whose reader has gone ends the
   command quietly, with 141.
 - The trace may put a `'` before a name that a spreadsheet would take for a number, a date or a

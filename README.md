@@ -45,6 +45,9 @@ true stock beside the latest published survey.
     tmp/quota examples/cod.json --trials 1000000
     tmp/quota examples/cod.json --years 30 --seed 2 --trace 3
 
+A study has at most 10,000,000 trials and 1,000,000 years. More is refused at once, in the scenario
+or as an option, and even with `--trace`.
+
 It exits with 1 for a mistake in the scenario, with 2 for a wrong option or an unreadable file, and
 with 3 if the results can't be written.
 
@@ -54,7 +57,7 @@ and weighed in kg, and stocks and quotas are in tonnes. Shares are from 0 to 1.
 
 | Setting | Meaning | Default |
 |-|-|-|
-| `years`, `trials`, `seed` | The size of the study, and its luck | 50, 1000, 1 |
+| `years`, `trials`, `seed` | The size of the study, and its luck. At most 1,000,000 years and 10,000,000 trials | 50, 1000, 1 |
 | `ages` | One entry for each age, youngest first. The last also holds all older fish | |
 | `ages[].survival` | The share of uncaught fish that live through the year. Below 1 for the last age | |
 | `ages[].weight_kg`, `.maturity` | The weight of one fish, and the share that breed | |

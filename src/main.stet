@@ -4,7 +4,7 @@ import io
 import system
 import ./amounts { TooLarge }
 import ./report
-import ./scenario { Invalid, Length, Scenario }
+import ./scenario { Invalid, Scenario, Trials, Years }
 import ./stresses { Stress, unstressed }
 import ./study
 import ./surveys { Count }
@@ -25,8 +25,8 @@ claim never uses Random
 // surveys.
 data Options {
   file: cli.FileOrDash,  // the scenario, in JSON, or - for standard input
-  years: Length?,        // years in each trial, in place of the scenario's
-  trials: Length?,       // number of trials, in place of the scenario's
+  years: Years?,         // years in each trial, in place of the scenario's
+  trials: Trials?,       // number of trials, in place of the scenario's
   seed: Int?,            // random seed, in place of the scenario's
   trial: Count?,         // print trial N year by year as CSV, in place of the comparison
   stress: Text?,         // with --trace, print that trial under the stress of this name
@@ -70,8 +70,14 @@ fn report_error(exit_code: u8, message: Str) -> u8 {
   io.report(exit_code, "quota: {system.unquoted_line(message)}")
 }
 
+fn report_options(e: cli.Error) -> u8 {
+  option = e.name.unquoted()
+  reason = scenario.reason_with_limit(option.trim_prefix("--"), "{e}") else return cli.report(e)
+  report_error(2, "{option}: {reason} (see --help)")
+}
+
 fn main() -> u8 {
-  options = cli.read<Options>("quota") catch e { return cli.report(e) }
+  options = cli.read<Options>("quota") catch e { return report_options(e) }
   output = run(options) catch failure {
     return match failure {
       Invalid(e) =>

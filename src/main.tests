@@ -412,15 +412,11 @@ test "more years or trials than any list could hold are refused" with scenarios 
   with_tool(() => {
     for name in ["years", "trials"] {
       refusal = run_command("calm.json --{name} 92337203685477580")
-      expect refusal.exit_code == 2
-        and refusal.stderr.contains("more than could ever fit in memory")
+      expect refusal.exit_code == 2 and refusal.stderr.contains("can't be more than")
     }
 
     expect run_command("-", input: calm_with(`"years": 3`, `"years": 92337203685477580`))
-      == CommandResult {
-        exit_code: 1,
-        stderr: "quota: years: is more than could ever fit in memory\n",
-      }
+      == CommandResult { exit_code: 1, stderr: "quota: years: can't be more than 1,000,000\n" }
   })
 }
 

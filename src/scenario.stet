@@ -11,12 +11,24 @@ import ./stresses { RecruitsFactor, Stress }
 import ./surveys { Bias, Count, Delay, Programme }
 import ./trial { Fishery }
 
-// A number of years or of trials. Each gets an item in a list, and no list can be longer than this.
-pub type Length = Count where it <= 1 << 48, "is more than could ever fit in memory"
+pub type Years = Count where it <= 1_000_000, "can't be more than 1,000,000"
+pub type Trials = Count where it <= 10_000_000, "can't be more than 10,000,000"
+
+// A number that no Int can hold never reaches those two types, and is refused as just "out of
+// range". For their settings, this returns a reason that gives the limit.
+pub fn reason_with_limit(setting: Str, refusal: Str) -> Str? {
+  if not refusal.ends_with("is out of range") { return none }
+
+  match setting {
+    "years" => "must be from 1 to 1,000,000"
+    "trials" => "must be from 1 to 10,000,000"
+    else => none
+  }
+}
 
 pub data Scenario {
-  years: Length,
-  trials: Length,
+  years: Years,
+  trials: Trials,
   seed: Int,
   fishery: Fishery,
   odds: Odds,
@@ -32,8 +44,8 @@ pub data Scenario {
 pub data StressTest { name: Text, stress: Stress, limit: Limit }
 
 data File is Json {
-  years: Length = 50,
-  trials: Length = 1000,
+  years: Years = 50,
+  trials: Trials = 1000,
   seed: Int = 1,
   ages: Ages,
   breeding: Breeding,
@@ -152,7 +164,8 @@ fn File.stress_test(self, at: Int) -> StressTest {
 
 pub fn parse(source: [u8]) -> Scenario {
   file = json.decode_strict<File>(source, accepts_non_finite: false) catch e {
-    fail invalid(e.path, "{e.reason}")
+    reason = "{e.reason}"
+    fail invalid(e.path, reason_with_limit(e.path, reason) else reason)
   }
 
   if file.rules.is_empty() { fail invalid("rules", "must have at least one rule") }

@@ -246,6 +246,8 @@ test "a stock that dies out anyway can be studied, but not in shares of its unfi
 
 test mistake {
   `"years": 3`, `"years": 0`               => "years: must be 1 or more"
+  `"years": 3`, `"years": 1000000`         => "none"
+  `"trials": 4`, `"trials": 10000000`      => "none"
   `"trials": 4`, `"trails": 4`             => "trails: line 3: trails isn't allowed here. Did you mean trials?"
   `"maturity": 1`, `"maturity": 1.5`       => "ages[1].maturity: must be from 0 to 1"
   `"weight_kg": 1000`, `"weight_kg": 0`    => "ages[0].weight_kg: must be more than 0"

@@ -32,8 +32,15 @@ done
 expect_exit 0 "$PROGRAM" cod.json --trials 200000
 expect_text out 'Limit: at most 10,000 of 200,000 trials may collapse'
 
-expect_exit 0 "$PROGRAM" cod.json --trials 2 --years 200000
-expect_text out '2 trials of 200,000 years'
+# The most years and the most trials that are allowed, and then too many.
+expect_exit 0 "$PROGRAM" cod.json --trials 2 --years 1000000
+expect_text out '2 trials of 1,000,000 years'
+
+expect_exit 0 "$PROGRAM" cod.json --trials 10000000 --trace 10000000
+expect_text out '"Keep 70,000 t",50,'
+
+expect_exit 2 "$PROGRAM" cod.json --trials 10000000000
+expect_text err "trials: can't be more than 10,000,000"
 
 # One late survey holds up 100,000 others, which then come out together.
 sed 's/"survey_bias": 1.3/"to_year": 1, "extra_delay_years": 100000/' cod_stressed.json > late.json
