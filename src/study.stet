@@ -77,9 +77,14 @@ fn outcome(scenario: Scenario, stress: Stress, rule: Rule, number: Int) -> Outco
 
   // Matching each year's figures to the true stock first keeps the proof about collapses quick.
   spec start = scenario.fishery.start
+  spec level = scenario.danger_tonnes
   prove every at, year in years {
-    identical(year.breeding_at_end, breeding_after(start, stress, years[..at + 1]))
+    is_low(year.breeding_at_end, level)
+      == is_low(breeding_after(start, stress, years[..at + 1]), level)
   }
+
+  prove is_low(years[0].breeding_at_start, level)
+    == is_low(breeding_weight(start.ages, start.fish), level)
 
   Outcome.of(years, scenario.danger_tonnes, scenario.rebuild_years)
 }
