@@ -1039,13 +1039,16 @@ type Shortfall = Int where -300 <= it <= 300
 
 test "every comparison with the danger level allows a billionth, and no more" (
   drawn: Shortfall,
-  size: u16,
+  drawn_size: u16,
 ) with scenarios {
-  // Each stock is a whole number of tonnes, so that a shortfall of just a billionth is exact.
+  size = each(Int(drawn_size), 3582)
   shortfall = each(drawn, 100, 101)
-  level = (1 + Int(size)) * 100_000_000_000
-  tonnes = level - (1 + Int(size)) * shortfall
-  is_low = shortfall > 100
+  level = (1 + size) * 100_000_000_000
+  tonnes = level - (1 + size) * shortfall
+
+  // Fish are weighed in kg, which can round a vast stock down from exactly a billionth short.
+  weighs_less = F64(tonnes) * 1000.0 / 1000.0 < F64(tonnes)
+  is_low = shortfall > 100 or (shortfall == 100 and weighs_less)
 
   // No fish outlives its year, so each year ends with just its recruits.
   source = one_age(closed, fish: tonnes, recruits: level, quota: 0)
