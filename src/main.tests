@@ -1,7 +1,19 @@
 // These tests run the real main on a simulated machine.
 import csv
 import server/scenarios { CommandResult, run_command, start_command }
-import ./samples { calm, calm_with, cod, with_stresses }
+import ./samples { cod }
+
+const calm: Str = samples.calm.text
+
+fn calm_with(before: Str, after: Str) -> Text {
+  require calm.contains(before)
+
+  calm.replace(before, after)
+}
+
+fn with_stresses(source: Str, entries: Str) -> Text {
+  source.replace(`"rules":`, `"stresses": [` + entries + `], "rules":`)
+}
 
 fn with_tool(scene: fn()) {
   scenarios.run(main, autostart: false, files: [("calm.json", calm)], scene)
@@ -63,7 +75,7 @@ test "a stock that starts exactly at the danger level isn't said to be below it"
 
 test "nor is one whose start and danger level are the same share" with scenarios {
   with_tool(() => {
-    source = (cod.utf8() else panic("the example is text"))
+    source = cod.text
       .replace(`"share_of_unfished": 0.5`, `"share_of_unfished": 0.35`)
       .replace(`"share_of_unfished": 0.15`, `"share_of_unfished": 0.35`)
     report = run_command("- --years 1 --trials 1", input: source).stdout
@@ -291,7 +303,7 @@ test "allow_rise_tonnes without max_change is a mistake" with scenarios {
 
 // The example, short, and with a danger level that most rules fall below in only some trials.
 fn risky_cod() -> Text {
-  (cod.utf8() else panic("the example is text"))
+  cod.text
     .replace(`"years": 50`, `"years": 12`)
     .replace(`"trials": 1000`, `"trials": 11`)
     .replace(`{ "share_of_unfished": 0.15 }, "limit": 0.05`, `{ "tonnes": 50000 }, "limit": 0.5`)
@@ -858,8 +870,7 @@ fn cod_with_quotas(quotas: [Int]) -> Text {
     )
   })
 
-  (cod.utf8() else panic("the example is text")).cut_text(`"rules"`).0
-    + "\"rules\": [{rules.join(", ")}] }"
+  cod.text.cut_text(`"rules"`).0 + "\"rules\": [{rules.join(", ")}] }"
 }
 
 // Returns the rank, the name and the collapses of each rule in a report on `cod_with_quotas`.
@@ -1110,7 +1121,7 @@ test "a quota that's only just missed isn't shown as all caught" with scenarios 
 }
 
 test "nor is one that's missed in a few of the example's trials" with scenarios {
-  source = cod.utf8() else panic("the example is text")
+  source = cod.text
   with_tool(() => {
     rows = traced_rows("- --trace 650", source).filter(row => row[0] == "Ramp to 15%, steadied")
     expect (whole(column(rows, 6)[29]), whole(column(rows, 5)[29])) == ("16,133", "22,999")

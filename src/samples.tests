@@ -1,10 +1,74 @@
-// Scenario files that several modules' tests share.
+// The scenario files that the tests share, and the one way to change their settings.
+import json { Tree }
 
-pub const cod: [u8] = embed "../examples/cod.json"
+pub data Sample { text: Text }
+
+// Returns a copy with one setting added or replaced. The path is written as the program's messages
+// write it, as in rules[2].method.rate. The value is a number, or JSON, whose digits are kept.
+pub fn Sample.set<T: Shown>(self, path: Str, value: T) -> Sample {
+  @changed(path, Tree.read_json("{value}") else panic("the new value isn't JSON"))
+}
+
+pub fn Sample.without(self, path: Str) -> Sample { @changed(path, none) }
+
+pub fn Sample.with_rules(self, entries: Str) -> Sample { @set("rules", "[{entries}]") }
+
+pub fn Sample.with_stresses(self, entries: Str) -> Sample { @set("stresses", "[{entries}]") }
+
+// A path that leads nowhere stops the test. So would a misspelled setting at the end of a path,
+// since the program refuses those.
+fn Sample.changed(self, path: Str, value: Tree?) -> Sample {
+  var tree = Tree.read_json(@text) else panic("a sample is JSON")
+  change_in(edit tree, path.replace("[", ".").replace("]", ""), value)
+  Sample { text: tree.json() }
+}
+
+fn change_in(edit tree: Tree, dotted_path: Str, value: Tree?) {
+  (step, rest) = dotted_path.cut('.')
+  if rest is some(further) {
+    if edit tree is :list(items) {
+      change_in(edit items[step.to_int() else panic("a list needs an index")], further, value)
+    } else {
+      _ = tree.edit_at([step], inner => change_in(edit inner, further, value))
+        else panic("the sample has no such setting")
+    }
+  } else if value is some(new) {
+    if not tree.put(step, new) { panic("only an object has settings") }
+  } else {
+    _ = tree.remove(step) else panic("the sample has no such setting")
+  }
+}
+
+test "a change reaches just the setting that it names, and keeps its digits" {
+  sample = Sample { text: `{ "a": 1, "b": [{ "a": 1 }, { "a": 1 }] }` }
+  expect sample.set("b[1].a", "1e999").text == `{"a":1,"b":[{"a":1},{"a":1e999}]}`
+  expect sample.set("c", 0.25).without("b").text == `{"a":1,"c":0.25}`
+}
+
+const cod_json: [u8] = embed "../examples/cod.json"
+
+// The first example of README.md.
+pub const cod = Sample { text: cod_json.utf8() else panic("the example is text") }
+
+pub type Percent = Int where 0 <= it <= 100
+
+// The example, with its start and its danger level at these percentages of the unfished stock.
+pub fn cod_at(start: Percent, danger: Percent) -> Sample {
+  cod
+    .set("start.share_of_unfished", "{start}e-2")
+    .set("collapse.below.share_of_unfished", "{danger}e-2")
+}
+
+// More recruits than the example has, so that its weights round differently.
+pub fn Sample.with_extra_recruits(self, extra: u32) -> Sample {
+  @set("breeding.curve.max_recruits", 20_000_000 + Int(extra))
+}
 
 // A stock with no luck in it, whose results can be worked out by hand. Unfished, it has 80 fish of
 // each age, and each weighs a tonne.
-pub const calm = `
+pub const calm = Sample { text: calm_json }
+
+const calm_json = `
   {
     "years": 3,
     "trials": 4,
@@ -26,15 +90,3 @@ pub const calm = `
     ]
   }
   `
-
-// Returns the calm scenario with some of its text replaced.
-pub fn calm_with(before: Str, after: Str) -> Text {
-  require calm.contains(before)
-
-  calm.replace(before, after)
-}
-
-// Adds a list of stresses to a scenario.
-pub fn with_stresses(source: Str, entries: Str) -> Text {
-  source.replace(`"rules":`, `"stresses": [` + entries + `], "rules":`)
-}

@@ -1,18 +1,21 @@
 import ./amounts { TooLarge }
 import ./breeding { Shape }
 import ./quota_rules { Ramp }
-import ./samples { calm, calm_with, cod, with_stresses }
+import ./samples { Percent, Sample, calm, cod, cod_at }
 import ./stresses { unstressed }
 
-fn mistake_in(source: Str) -> Text {
-  _ = parse(source) catch Invalid(e) { return "{e.path}: {e.reason}" }
+fn parsed(sample: Sample) -> Scenario { parse(sample.text) }
+
+fn mistake_in(sample: Sample) -> Text {
+  _ = parsed(sample) catch Invalid(e) { return "{e.path}: {e.reason}" }
   "none"
 }
 
-fn mistake(before: Str, after: Str) -> Text { mistake_in(calm_with(before, after)) }
+// Returns the mistake in the calm scenario once one setting has this value.
+fn mistake(path: Str, value: Str) -> Text { mistake_in(calm.set(path, value)) }
 
 test "each setting of the example goes where it belongs" {
-  scenario = parse(cod)
+  scenario = parsed(cod)
   expect (scenario.years, scenario.trials, scenario.seed, scenario.limit) == (50, 1000, 1, 0.05)
   expect scenario.fishery.programme == Programme { delay_years: 2, every_years: 1, bias: 1.1 }
   expect scenario.fishery.opening_quota == 12000.0
@@ -31,16 +34,14 @@ test "each setting of the example goes where it belongs" {
   }
 }
 
-test "so do the settings that the example leaves at their defaults" {
-  source = calm_with(`"years": 3`, `"years": 3, "seed": -9`)
-    .replace(`"delay_years": 1`, `"delay_years": 1, "every_years": 5`)
-  scenario = parse(source)
+test "the settings that the example leaves at their defaults go where they belong" {
+  scenario = parsed(calm.set("seed", -9).set("survey.every_years", 5))
   expect (scenario.years, scenario.trials, scenario.seed) == (3, 4, -9)
   expect scenario.fishery.programme == Programme { delay_years: 1, every_years: 5, bias: 1.0 }
 }
 
 test "settings that are left out have the defaults in README.md" {
-  scenario = parse(calm_with(`"years": 3,`, "").replace(`"trials": 4,`, ""))
+  scenario = parsed(calm.without("years").without("trials"))
   expect (scenario.years, scenario.trials, scenario.seed) == (50, 1000, 1)
   expect scenario.fishery.programme == Programme { delay_years: 1, every_years: 1, bias: 1.0 }
   expect scenario.odds.good_years.chance == 0.0
@@ -50,63 +51,60 @@ test "settings that are left out have the defaults in README.md" {
 }
 
 test "the stock starts unfished, at a share of that, or with given numbers" {
-  (start, fish) = each(
-    ("", [80.0, 80.0]),
-    (`"start": { "share_of_unfished": 0.25 },`, [20.0, 20.0]),
-    (`"start": { "fish": [3, 4] },`, [3.0, 4.0]),
+  (sample, fish) = each(
+    (calm, [80.0, 80.0]),
+    (calm.set("start", `{ "share_of_unfished": 0.25 }`), [20.0, 20.0]),
+    (calm.set("start", `{ "fish": [3, 4] }`), [3.0, 4.0]),
   )
-  expect parse(calm_with(`"years": 3,`, start)).fishery.start.fish == fish
+  expect parsed(sample).fishery.start.fish == fish
 }
 
 test "a start that's written as a percentage is refused" {
-  expect mistake(`"years": 3`, `"start": { "share_of_unfished": 50 }`)
+  expect mistake("start", `{ "share_of_unfished": 50 }`)
     == "start.share_of_unfished: must be from 0 to 1"
 }
 
 type Hundredths = Int where -200 <= it <= 10_000
 
 test "every kind of share is accepted from 0 to 1, and refused otherwise" (drawn: Hundredths) {
-  (setting, path) = each(
-    (`"survival": 0.55`, "ages[0].survival"),
-    (`"maturity": 0.1`, "ages[1].maturity"),
-    (`"catchability": 0.05`, "ages[0].catchability"),
-    (`"persistence": 0.3`, "breeding.noise.persistence"),
-    (`"chance": 0.1`, "breeding.good_years.chance"),
-    (`"share_of_unfished": 0.5`, "start.share_of_unfished"),
-    (`"persistence": 0.4`, "survey.noise.persistence"),
-    (`"share_of_unfished": 0.15`, "collapse.below.share_of_unfished"),
-    (`"limit": 0.05`, "collapse.limit"),
-    (`"max_change": 0.15`, "rules[5].max_change"),
+  path = each(
+    "ages[0].survival",
+    "ages[1].maturity",
+    "ages[0].catchability",
+    "breeding.noise.persistence",
+    "breeding.good_years.chance",
+    "start.share_of_unfished",
+    "survey.noise.persistence",
+    "collapse.below.share_of_unfished",
+    "collapse.limit",
+    "rules[5].max_change",
   )
 
   // A stock whose young all die has no unfished level, so it's given a start and a danger level.
-  var source: Text = cod.utf8() else panic("the example is text")
-  if setting.starts_with(`"survival"`) {
-    source = source
-      .replace(`"share_of_unfished": 0.5`, `"fish": [1, 1, 1, 1, 1, 1, 1]`)
-      .replace(`"share_of_unfished": 0.15`, `"tonnes": 1`)
+  sample = if path == "ages[0].survival" {
+    cod.set("start", `{ "fish": [1, 1, 1, 1, 1, 1, 1] }`).set("collapse.below", `{ "tonnes": 1 }`)
+  } else {
+    cod
   }
 
   for hundredths in [drawn, -1, 0, 100, 101] {
-    changed = source.replace(setting, "{setting.cut(':').0}: {F64(hundredths) / 100.0}")
-    expect mistake_in(changed)
+    expect mistake_in(sample.set(path, F64(hundredths) / 100.0))
       == if 0 <= hundredths <= 100 { "none" } else { "{path}: must be from 0 to 1" }
   }
 }
 
 test "every rate is accepted from 0 to 2, and every cv from 0 to 3" (drawn: Hundredths) {
-  (setting, path) = each(
-    (`"proportional", "rate": 0.12`, "rules[2].method.rate"),
-    (`"ramp", "rate": 0.15`, "rules[4].method.rate"),
-    (`"escapement", "rate": 0.2`, "rules[6].method.rate"),
-    (`"cv": 0.4`, "breeding.noise.cv"),
-    (`"cv": 0.25`, "survey.noise.cv"),
+  path = each(
+    "rules[2].method.rate",
+    "rules[4].method.rate",
+    "rules[6].method.rate",
+    "breeding.noise.cv",
+    "survey.noise.cv",
   )
   (most, hint) = if path.ends_with("rate") { (2.0, "12% as 0.12") } else { (3.0, "40% as 0.4") }
 
-  source = cod.utf8() else panic("the example is text")
   for number in [F64(drawn) / 100.0, -0.01, 0.0, most, most + 5e-16, 1e308] {
-    found = mistake_in(source.replace(setting, "{setting.cut(':').0}: {number}"))
+    found = mistake_in(cod.set(path, number))
     if number < 0.0 {
       expect found == "{path}: must be 0 or more"
     } else if number > most {
@@ -125,25 +123,24 @@ test "a bias is above 0 and at most 10" {
     ("10", "none"),
     ("10.000000000000002", "survey.bias: can't be more than 10. Write 110% as 1.1"),
   )
-  expect mistake(`"delay_years": 1`, `"delay_years": 1, "bias": ` + bias) == expected
+  expect mistake("survey.bias", bias) == expected
 }
 
 test "a boost has no upper limit" {
-  expect mistake(`"curve"`, `"good_years": { "chance": 0.1, "boost": 1e300 }, "curve"`) == "none"
+  expect mistake("breeding.good_years", `{ "chance": 0.1, "boost": 1e300 }`) == "none"
 }
 
 test "the danger level is in tonnes, or a share of the unfished breeding stock" {
-  expect parse(calm).danger_tonnes == 45.0
-  expect parse(calm_with(`"tonnes": 45`, `"share_of_unfished": 0.25`)).danger_tonnes == 20.0
+  expect parsed(calm).danger_tonnes == 45.0
+  expect parsed(calm.set("collapse.below", `{ "share_of_unfished": 0.25 }`)).danger_tonnes == 20.0
 }
 
 test "a depleted start doesn't lower the danger level" {
-  source = calm_with(`"tonnes": 45`, `"share_of_unfished": 0.25`)
-    .replace(`"years": 3`, `"start": { "share_of_unfished": 0.5 }`)
-  expect parse(source).danger_tonnes == 20.0
+  sample = calm
+    .set("collapse.below", `{ "share_of_unfished": 0.25 }`)
+    .set("start", `{ "share_of_unfished": 0.5 }`)
+  expect parsed(sample).danger_tonnes == 20.0
 }
-
-type Percent = Int where 0 <= it <= 100
 
 test "a start and a danger level compare as their shares do" (
   shape: Shape,
@@ -152,12 +149,10 @@ test "a start and a danger level compare as their shares do" (
   other: Percent,
 ) {
   danger = each(start, other)
-  source = (cod.utf8() else panic("the example is text"))
-    .replace("beverton_holt", shape.name)
-    .replace("20000000", "{20_000_000 + Int(extra_recruits)}")
-    .replace(`unfished": 0.5`, "unfished\": {start}e-2")
-    .replace(`unfished": 0.15`, "unfished\": {danger}e-2")
-  scenario = parse(source)
+  sample = cod_at(start, danger)
+    .set("breeding.curve.shape", json.quote(shape.name))
+    .with_extra_recruits(extra_recruits)
+  scenario = parsed(sample)
   start_tonnes = scenario.fishery.start.breeding_tonnes()
   expect (start_tonnes < scenario.danger_tonnes) == (start < danger)
   expect (start_tonnes == scenario.danger_tonnes) == (start == danger)
@@ -167,32 +162,36 @@ test "a start and a danger level compare as their shares do" (
 }
 
 test "the collapse limit is read exactly, and refused if it can't be" {
-  expect parse(calm_with(`"limit": 0.25`, `"limit": 0.290000001`)).limit.units == 290_000_001
-  expect mistake(`"limit": 0.25`, `"limit": 0.2999999999`).starts_with("collapse.limit: ")
+  expect parsed(calm.set("collapse.limit", "0.290000001")).limit.units == 290_000_001
+  expect mistake("collapse.limit", "0.2999999999").starts_with("collapse.limit: ")
 }
 
 test "rebuild_years goes where it belongs, and moves nothing else" {
-  expect parse(calm_with(`"limit": 0.25`, `"limit": 0.25, "rebuild_years": 2`))
-    == Scenario { ..parse(calm), rebuild_years: 2 }
+  expect parsed(calm.set("collapse.rebuild_years", 2))
+    == Scenario { ..parsed(calm), rebuild_years: 2 }
+}
+
+fn mistake_in_names(first: Str, second: Str) -> Text {
+  mistake_in(calm.set("rules[0].name", json.quote(first)).set("rules[1].name", json.quote(second)))
 }
 
 test "a name is blank or repeated whatever kind of space pads it" {
   space = each(" ", "\u{A0}", "\u{3000}")
-  expect mistake("modest", space) == "rules[1].name: can't be blank"
-  expect mistake("modest", "greedy{space}") == "rules[1].name: is the name of an earlier rule"
+  expect mistake_in_names("greedy", space) == "rules[1].name: can't be blank"
+  expect mistake_in_names("greedy", "greedy{space}")
+    == "rules[1].name: is the name of an earlier rule"
 }
 
 test "a name is blank or repeated if it would be printed that way" {
-  expect mistake("modest", "\u{200B}") == "rules[1].name: can't be blank"
+  expect mistake_in_names("greedy", "\u{200B}") == "rules[1].name: can't be blank"
 
   (first, second) = each(
     ("Take 12%", "Take\u{A0}12%"),
     ("M\u{E5}l", "Ma\u{30A}l"),
     ("greedy", "greedy\u{200E}"),
-    (`a\tb`, `a\u0001b`),
+    ("a\tb", "a\u{1}b"),
   )
-  expect mistake_in(calm_with("greedy", first).replace("modest", second))
-    == "rules[1].name: is the name of an earlier rule"
+  expect mistake_in_names(first, second) == "rules[1].name: is the name of an earlier rule"
 }
 
 fn are_accepted(names: [Text]) -> Bool {
@@ -236,51 +235,58 @@ test "any name is the same name as the report's spelling of it" (name: Text, odd
 }
 
 test "a stock that dies out anyway can be studied, but not in shares of its unfished level" {
-  dying = calm_with(`"bend_tonnes": 40`, `"bend_tonnes": 400`)
-  with_start = dying.replace(`"years": 3`, `"start": { "fish": [3, 4] }`)
-  expect parse(with_start).unfished_tonnes is none
+  dying = calm.set("breeding.curve.bend_tonnes", 400)
+  with_start = dying.set("start", `{ "fish": [3, 4] }`)
+  expect parsed(with_start).unfished_tonnes is none
   expect mistake_in(dying).starts_with("start: there's no unfished level")
-  expect mistake_in(with_start.replace(`"tonnes": 45`, `"share_of_unfished": 0.2`))
+  expect mistake_in(with_start.set("collapse.below", `{ "share_of_unfished": 0.2 }`))
     .starts_with("collapse.below: there's no unfished level")
 }
 
 test mistake {
-  `"years": 3`, `"years": 0`               => "years: must be 1 or more"
-  `"years": 3`, `"years": 1000000`         => "none"
-  `"trials": 4`, `"trials": 10000000`      => "none"
-  `"trials": 4`, `"trails": 4`             => "trails: line 3: trails isn't allowed here. Did you mean trials?"
-  `"maturity": 1`, `"maturity": 1.5`       => "ages[1].maturity: must be from 0 to 1"
-  `"weight_kg": 1000`, `"weight_kg": 0`    => "ages[0].weight_kg: must be more than 0"
-  `"survival": 0.5`, `"survival": 1`       => "ages[1].survival: must be below 1, or the oldest fish would never die"
-  `"delay_years": 1`, `"delay_years": -1`  => "survey.delay_years: must be 0 or more"
-  `"opening_quota": 16,`, ""               => "opening_quota: is needed"
-  `"limit": 0.25`, `"limit": 5`            => "collapse.limit: must be from 0 to 1"
-  `"rate": 0.5`, `"rate": -0.5`            => "rules[2].method.rate: must be 0 or more"
-  `"rate": 0.5`, `"rate": 1e999`           => "rules[2].method.rate: is out of range"
-  `"proportional"`, `"ramp", "closed_below": 9, "full_above": 8` => "rules[2].method: closed_below can't be more than full_above"
-  `"proportional"`, `"guess"`              => "rules[2].method.type: must be fixed, proportional, ramp or escapement"
-  `"modest"`, `" "`                        => "rules[1].name: can't be blank"
-  `"modest"`, `"greedy"`                   => "rules[1].name: is the name of an earlier rule"
-  `"years": 3`, `"start": { "fish": [3] }` => "start.fish: must have one number for each age"
+  "years", "0"                      => "years: must be 1 or more"
+  "years", "1000000"                => "none"
+  "trials", "10000000"              => "none"
+  "ages[1].maturity", "1.5"         => "ages[1].maturity: must be from 0 to 1"
+  "ages[0].weight_kg", "0"          => "ages[0].weight_kg: must be more than 0"
+  "ages[0].survival", "1"           => "none"
+  "ages[1].survival", "1"           => "ages[1].survival: must be below 1, or the oldest fish would never die"
+  "survey.delay_years", "-1"        => "survey.delay_years: must be 0 or more"
+  "collapse.limit", "5"             => "collapse.limit: must be from 0 to 1"
+  "rules[2].method.rate", "-0.5"    => "rules[2].method.rate: must be 0 or more"
+  "rules[2].method.rate", "1e999"   => "rules[2].method.rate: is out of range"
+  "rules[2].method.type", `"guess"` => "rules[2].method.type: must be fixed, proportional, ramp or escapement"
+  "rules[1].name", `" "`            => "rules[1].name: can't be blank"
+  "rules[1].name", `"greedy"`       => "rules[1].name: is the name of an earlier rule"
+  "rules", "[]"                     => "rules: must have at least one rule"
+  "start", `{ "fish": [3] }`        => "start.fish: must have one number for each age"
+}
+
+test "a missing setting is named" {
+  expect mistake_in(calm.without("opening_quota")) == "opening_quota: is needed"
+}
+
+test "a misspelled setting is refused with its line, and a suggestion" {
+  expect mistake_in(Sample { text: "\{\n  \"years\": 3,\n  \"trails\": 4\n}" })
+    == "trails: line 3: trails isn't allowed here. Did you mean trials?"
+}
+
+test "a ramp can't close above its full_above" {
+  ramp = `{ "type": "ramp", "closed_below": 9, "full_above": 8, "rate": 0.5 }`
+  expect mistake("rules[2].method", ramp)
+    == "rules[2].method: closed_below can't be more than full_above"
 }
 
 test "allow_rise_tonnes is 0 or more, and above 0 it needs a max_change" {
-  (settings, expected) = each(
-    (`"allow_rise_tonnes": 0`, "none"),
-    (`"allow_rise_tonnes": 50, "max_change": 0`, "none"),
-    (`"allow_rise_tonnes": 50`, "rules[1]: allow_rise_tonnes needs a max_change"),
-    (`"allow_rise_tonnes": -1, "max_change": 1`, "rules[1].allow_rise_tonnes: must be 0 or more"),
-  )
-  expect mistake(`"modest"`, `"modest", ` + settings) == expected
-}
-
-test "there has to be a rule" {
-  expect mistake_in(calm.cut_text(`"rules"`).0 + `"rules": [] }`)
-    == "rules: must have at least one rule"
+  rise = "rules[1].allow_rise_tonnes"
+  expect mistake(rise, "0") == "none"
+  expect mistake(rise, "50") == "rules[1]: allow_rise_tonnes needs a max_change"
+  expect mistake_in(calm.set(rise, 50).set("rules[1].max_change", 0)) == "none"
+  expect mistake_in(calm.set(rise, -1).set("rules[1].max_change", 1)) == "{rise}: must be 0 or more"
 }
 
 test "an unfished stock that no float can hold is refused" {
-  expect parse(calm_with(`"max_recruits": 80`, `"max_recruits": 1e308`)) fails TooLarge {}
+  expect parsed(calm.set("breeding.curve.max_recruits", "1e308")) fails TooLarge {}
 }
 
 const storm = `
@@ -298,20 +304,20 @@ test "each setting of a stress goes where it belongs, or has its default" {
     extra_delay_years: 3,
   }
 
-  expect parse(with_stresses(calm, storm + `, { "name": "Plain" }`)).stress_tests == [
+  expect parsed(calm.with_stresses(storm + `, { "name": "Plain" }`)).stress_tests == [
     StressTest { name: "Storm", stress, limit: 0.75 },
     StressTest { name: "Plain", stress: unstressed, limit: 0.25 },
   ]
 }
 
 test "a stress doesn't move the start, the unfished level, the danger level or anything else" {
-  source = with_stresses(cod.utf8() else panic("the example is text"), each("", storm))
-  expect Scenario { ..parse(source), stress_tests: [] } == parse(cod)
+  sample = cod.with_stresses(each("", storm))
+  expect Scenario { ..parsed(sample), stress_tests: [] } == parsed(cod)
 }
 
 // Returns the mistake in a second stress that has these settings.
 fn stress_mistake(settings: Str) -> Text {
-  mistake_in(with_stresses(calm, storm + `, { "name": "Other", ` + settings + `}`))
+  mistake_in(calm.with_stresses(storm + `, { "name": "Other", ` + settings + `}`))
 }
 
 test stress_mistake {
@@ -347,5 +353,5 @@ test "a stress needs a name that no other stress has" {
     (`{ "name": "storm" }`, "none"),
     (`{ "name": "greedy" }`, "none"),
   )
-  expect mistake_in(with_stresses(calm, "{storm}, {entry}")) == expected
+  expect mistake_in(calm.with_stresses("{storm}, {entry}")) == expected
 }

@@ -1,10 +1,10 @@
 import ./breeding { Shape }
 import ./model
 import ./report
-import ./samples { calm, cod }
+import ./samples { calm, cod, cod_at }
 import ./scenario { Invalid, StressTest, parse }
 
-fn short_cod(seed: Int) -> Scenario { Scenario { ..parse(cod), years: 12, trials: 6, seed } }
+fn short_cod(seed: Int) -> Scenario { Scenario { ..parse(cod.text), years: 12, trials: 6, seed } }
 
 fn scores_by_name(scenario: Scenario) -> List<Scorecard> {
   ranking = compare(scenario)
@@ -26,7 +26,7 @@ const doubts: List<StressTest> = [
 ]
 
 test "the calm scenario, worked out by hand" {
-  ranking = compare(parse(calm))
+  ranking = compare(parse(calm.text))
 
   // "half" lands 16, 40 and 36 tonnes, and "greedy" lands 80, 40 and 40.
   expect ranking.ranked.map(card => summary(card.unstressed))
@@ -155,9 +155,7 @@ test "a stress that changes nothing gives the unstressed scores" {
 
 // The example, with a start from well below its danger level to a little above it.
 fn depleted_cod(seed: Int, start: Few) -> Scenario {
-  source = (cod.utf8() else panic("the example is text"))
-    .replace(`"share_of_unfished": 0.5`, "\"share_of_unfished\": {8 + 2 * start}e-2")
-    .replace(`"opening_quota": 12000`, `"opening_quota": 4000`)
+  source = cod_at(8 + 2 * start, danger: 15).set("opening_quota", 4000).text
   Scenario { ..parse(source), years: 12, trials: 6, seed }
 }
 
@@ -198,7 +196,7 @@ table Extreme   | text: Str {
 
 // Returns the example with some of its settings replaced. Only settings that are floats are chosen.
 fn extreme_cod(changes: [(u8, Extreme)]) -> Text {
-  var parts = (cod.utf8() else panic("the example is text")).split(':').map(part => "{part}")
+  var parts = cod.text.split(':').map(part => "{part}")
   whole_numbers = [`"years"`, `"trials"`, `"seed"`, `"delay_years"`, `"average_of"`, `"limit"`]
   var floats = List<Int>()
   for at in 1..parts.size {
