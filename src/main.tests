@@ -1,7 +1,8 @@
 // These tests run the real main on a simulated machine.
 import csv
 import server/scenarios { CommandResult, run_command, start_command }
-import ./samples { cod }
+import ./command_tests/running { report_on, whole }
+import ./samples { cod, risky_cod }
 
 const calm: Str = samples.calm.text
 
@@ -15,29 +16,13 @@ fn with_stresses(source: Str, entries: Str) -> Text {
   source.replace(`"rules":`, `"stresses": [` + entries + `], "rules":`)
 }
 
-fn with_tool(scene: fn()) {
+pub fn with_tool(scene: fn()) {
   scenarios.run(main, autostart: false, files: [("calm.json", calm)], scene)
 }
 
-const calm_report = """
-  4 trials of 3 years, seed 1
-  Breeding stock: 80.0 t at the start, 80.0 t if unfished
-  Collapse: any year that ends below 45.0 t
-  Limit: at most 1 of 4 trials may collapse
-
-  Rank  Rule    Average catch (t)  Poor trial (t)  Swing  Quota caught  Collapses
-     1  half                 30.7            30.7  45.7%        100.0%          0
-     2  modest               10.0            10.0   0.0%        100.0%          0
-
-  Excluded, for collapsing too often:
-     -  greedy               53.3            53.3  37.5%         53.3%          4
-
-  """
-
-test "the report, from a file or from standard input" with scenarios {
+test "the report is the same from a file as from standard input" with scenarios {
   with_tool(() => {
-    expect run_command("calm.json") == CommandResult { stdout: calm_report }
-    expect run_command("-", input: calm) == CommandResult { stdout: calm_report }
+    expect run_command("calm.json") == CommandResult { stdout: report_on(samples.calm) }
   })
 }
 
@@ -48,15 +33,6 @@ test "options replace the scenario's years, trials and seed" with scenarios {
     expect report.ends_with(
       "greedy               80.0            80.0   0.0%         80.0%          9\n"
     )
-  })
-}
-
-test "the report says when no rule is safe, and when the stock starts too low" with scenarios {
-  with_tool(() => {
-    report = run_command("-", input: calm_with(`"tonnes": 45`, `"tonnes": 90`)).stdout
-    expect report.contains("The stock starts below that level")
-    expect report.contains("No rule stays within the collapse limit.")
-    expect report.count("\n   -  ") == 3
   })
 }
 
@@ -84,73 +60,10 @@ test "nor is one whose start and danger level are the same share" with scenarios
   })
 }
 
-test "the report gives the stock at the start, and says if it dies out anyway" with scenarios {
-  with_tool(() => {
-    depleted = calm_with(`"years": 3`, `"start": { "fish": [3, 4] }`)
-    expect run_command("-", input: depleted).stdout.lines()[1]
-      == "Breeding stock: 4.00 t at the start, 80.0 t if unfished"
-
-    dying = depleted.replace(`"bend_tonnes": 40`, `"bend_tonnes": 400`)
-    expect run_command("-", input: dying).stdout.lines()[1]
-      == "Breeding stock: 4.00 t at the start, none in the end even if unfished"
-  })
-}
-
 test "a fishery that never opens shows no share of its quota" with scenarios {
   with_tool(() => {
     report = run_command("-", input: calm_with(`"tonnes": 10 `, `"tonnes": 0 `)).stdout
     expect report.lines()[7].words().list().join(" ") == "2 modest 0 0 0.0% - 0"
-  })
-}
-
-test "with no rule above the limit, there's no list of excluded ones" with scenarios {
-  with_tool(() => {
-    report = run_command("-", input: calm_with(`"limit": 0.25`, `"limit": 1`)).stdout
-    expect report.contains("\n   1  greedy") and not report.contains("Excluded")
-  })
-}
-
-test "a rule's name can't forge a line of the table" with scenarios {
-  with_tool(() => {
-    report = run_command("-", input: calm_with("modest", `a\nb\r`)).stdout
-    expect report.contains("\n   2  a\u{FFFD}b\u{FFFD} ")
-  })
-}
-
-const calm_trace = """
-  rule,year,breeding_tonnes,survey_year,survey_tonnes,quota_tonnes,catch_tonnes,recruits,end_breeding_tonnes
-  greedy,1,80,,,100,80,80,40
-  greedy,2,40,1,80,100,40,80,40
-  modest,1,80,,,10,10,80,75
-  modest,2,75,1,80,10,10,80,72.5
-  half,1,80,,,16,16,80,72
-  half,2,72,1,80,40,40,80,56
-
-  """
-
-test "--trace prints one trial's years for each rule" with scenarios {
-  with_tool(() => {
-    expect run_command("calm.json --years 2 --trace 4") == CommandResult { stdout: calm_trace }
-    expect run_command("calm.json --trace 5")
-      == CommandResult { exit_code: 2, stderr: "quota: --trace must be a trial from 1 to 4\n" }
-  })
-}
-
-test "--trace dates a survey by the year that it was made" with scenarios {
-  with_tool(() => {
-    source = calm_with(`"delay_years": 1`, `"delay_years": 2, "every_years": 3`)
-    rows = traced_rows("- --years 6 --trace 1", source).filter(row => row[0] == "modest")
-    expect rows.map(row => row[3]) == ["", "", "1", "1", "1", "4"]
-    expect (rows[4][4], rows[5][4]) == (rows[0][2], rows[3][2])
-  })
-}
-
-test "a rule's name can't forge a row or a column of the trace" with scenarios {
-  name = each(`a,b`, `a\"b`, `a\nhalf,1`, `a\u0000b`, `=1+1`)
-  with_tool(() => {
-    rows = traced_rows("- --trace 1", calm_with("modest", name))
-    expect rows.size == 9 and rows.all(row => row.size == 9)
-    expect rows.count(row => row[0] == "half") == 3
   })
 }
 
@@ -301,76 +214,15 @@ test "allow_rise_tonnes without max_change is a mistake" with scenarios {
   })
 }
 
-// The example, short, and with a danger level that most rules fall below in only some trials.
-fn risky_cod() -> Text {
-  cod.text
-    .replace(`"years": 50`, `"years": 12`)
-    .replace(`"trials": 1000`, `"trials": 11`)
-    .replace(`{ "share_of_unfished": 0.15 }, "limit": 0.05`, `{ "tonnes": 50000 }, "limit": 0.5`)
-}
-
 fn column(rows: [List<Text>], at: Int) -> List<F64> {
   rows.map(row => row[at].to_float() else panic("this column has numbers"))
 }
 
-fn whole(tonnes: F64) -> Text {
-  (tonnes.round().to_int() else panic("it's small")).with_commas()
-}
-
-// A rule's line of the report, without its rank.
-data Line { average_catch: F64, collapses: Int, words: Text }
-
-// Works out a rule's line from its rows in each of risky_cod's 11 trials of 12 years.
-fn line_from(name: Str, traces: [List<List<Text>>]) -> Line {
-  var averages = List<F64>(), change = 0.0, quota = 0.0, collapses = 0, most_caught = 1.0
-  for all_rows in traces {
-    rows = all_rows.filter(row => row[0] == name)
-    catches = column(rows, 6)
-    averages.push(catches.sum() / 12.0)
-    for at in 1..12 { change += (catches[at] - catches[at - 1]).abs() / 11.0 }
-    quota += column(rows, 5).sum() / 12.0
-    if catches != column(rows, 5) { most_caught = 0.999 }
-    if column(rows, 8).any(tonnes => tonnes < 50_000.0) { collapses += 1 }
-  }
-
-  landed = averages.sum()
-  poor = averages.sorted_by(average => average)[1]
-  shares = [change / landed, min(landed / quota, most_caught)].map(
-    share => "{(share * 100.0).to_fixed(1)}%"
-  )
-  Line {
-    average_catch: landed / 11.0,
-    collapses,
-    words: "{name} {whole(landed / 11.0)} {whole(poor)} {shares.join(" ")} {collapses}",
-  }
-}
-
-test "the whole table can be worked out from the traces of its trials" with scenarios {
-  seed = each(1, 2, -3)
-  with_tool(() => {
-    source = risky_cod()
-    traces = List.filled_by(11, at => traced_rows("- --seed {seed} --trace {at + 1}", source))
-    lines = scenario.parse(source).rules.map(rule => line_from(rule.name, traces))
-    safe = lines.filter(line => line.collapses <= 5).sorted_by(line => -line.average_catch)
-    expect 1 < safe.size < lines.size and safe.any(line => line.collapses > 0)
-
-    var expected = List<Text>()
-    for at, line in safe { expected.push("{at + 1} {line.words}") }
-    expected.extend(["", "Excluded, for collapsing too often:"])
-    for line in lines {
-      if line.collapses > 5 { expected.push("- {line.words}") }
-    }
-
-    printed = run_command("- --seed {seed}", input: source).stdout
-    expect printed.lines()[6..].map(line => line.words().list().join(" ")) == expected
-  })
-}
-
 test "a seed gives the same report from the scenario as from --seed" with scenarios {
   with_tool(() => {
-    printed = run_command("-", input: risky_cod().replace(`"seed": 1`, `"seed": 8`)).stdout
+    printed = report_on(risky_cod().set("seed", 8))
     expect printed.starts_with("11 trials of 12 years, seed 8\n")
-    expect run_command("- --seed 8", input: risky_cod()).stdout == printed
+    expect report_on(risky_cod(), "--seed 8") == printed
   })
 }
 
@@ -481,14 +333,6 @@ test "--stress traces a trial under that stress alone" with scenarios {
   with_tool(() => {
     expect run_command("- --years 4 --trace 1 --stress Heatwave", input: source)
       == CommandResult { stdout: expected }
-  })
-}
-
-test "--trace alone is unstressed" with scenarios {
-  source = with_stresses(calm, `{ "name": "Barren", "recruits_times": 0 }`)
-  with_tool(() => {
-    expect run_command("- --years 2 --trace 4", input: source)
-      == CommandResult { stdout: calm_trace }
   })
 }
 

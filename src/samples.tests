@@ -59,6 +59,14 @@ pub fn cod_at(start: Percent, danger: Percent) -> Sample {
     .set("collapse.below.share_of_unfished", "{danger}e-2")
 }
 
+// The example, short, and with a danger level that most rules fall below in only some trials.
+pub fn risky_cod() -> Sample {
+  cod
+    .set("years", 12)
+    .set("trials", 11)
+    .set("collapse", `{ "below": { "tonnes": 50000 }, "limit": 0.5 }`)
+}
+
 // More recruits than the example has, so that its weights round differently.
 pub fn Sample.with_extra_recruits(self, extra: u32) -> Sample {
   @set("breeding.curve.max_recruits", 20_000_000 + Int(extra))

@@ -1,0 +1,109 @@
+// What the report says, and that its figures follow from the trials.
+import server/scenarios { CommandResult }
+import ../main { with_tool }
+import ../samples { calm, risky_cod }
+import ../scenario
+import ./running { TracedYear, report_on, run_on, traced_years, whole }
+
+test "the calm scenario's whole report" with scenarios {
+  expected = """
+    4 trials of 3 years, seed 1
+    Breeding stock: 80.0 t at the start, 80.0 t if unfished
+    Collapse: any year that ends below 45.0 t
+    Limit: at most 1 of 4 trials may collapse
+
+    Rank  Rule    Average catch (t)  Poor trial (t)  Swing  Quota caught  Collapses
+       1  half                 30.7            30.7  45.7%        100.0%          0
+       2  modest               10.0            10.0   0.0%        100.0%          0
+
+    Excluded, for collapsing too often:
+       -  greedy               53.3            53.3  37.5%         53.3%          4
+
+    """
+  with_tool(() => { expect run_on(calm) == CommandResult { stdout: expected } })
+}
+
+test "the report says when no rule is safe, and when the stock starts too low" with scenarios {
+  with_tool(() => {
+    report = report_on(calm.set("collapse.below.tonnes", 90))
+    expect report.contains("The stock starts below that level")
+    expect report.contains("No rule stays within the collapse limit.")
+    expect report.count("\n   -  ") == 3
+  })
+}
+
+test "the report gives the stock at the start, and says if it dies out anyway" with scenarios {
+  with_tool(() => {
+    depleted = calm.set("start", `{ "fish": [3, 4] }`)
+    expect report_on(depleted).lines()[1]
+      == "Breeding stock: 4.00 t at the start, 80.0 t if unfished"
+
+    dying = depleted.set("breeding.curve.bend_tonnes", 400)
+    expect report_on(dying).lines()[1]
+      == "Breeding stock: 4.00 t at the start, none in the end even if unfished"
+  })
+}
+
+test "with no rule above the limit, there's no list of excluded ones" with scenarios {
+  with_tool(() => {
+    report = report_on(calm.set("collapse.limit", 1))
+    expect report.contains("\n   1  greedy") and not report.contains("Excluded")
+  })
+}
+
+test "a rule's name can't forge a line of the table" with scenarios {
+  with_tool(() => {
+    report = report_on(calm.set("rules[1].name", `"a\nb\r"`))
+    expect report.contains("\n   2  a\u{FFFD}b\u{FFFD} ")
+  })
+}
+
+// A rule's line of the report, without its rank.
+data Line { average_catch: F64, collapses: Int, words: Text }
+
+// Works out a rule's line from its rows in each of risky_cod's 11 trials of 12 years.
+fn line_from(name: Str, traces: [List<TracedYear>]) -> Line {
+  var averages = List<F64>(), change = 0.0, quota = 0.0, collapses = 0, most_caught = 1.0
+  for all_rows in traces {
+    rows = all_rows.filter(row => row.rule == name)
+    catches = rows.map(row => row.catch_tonnes)
+    quotas = rows.map(row => row.quota_tonnes)
+    averages.push(catches.sum() / 12.0)
+    for at in 1..12 { change += (catches[at] - catches[at - 1]).abs() / 11.0 }
+    quota += quotas.sum() / 12.0
+    if catches != quotas { most_caught = 0.999 }
+    if rows.any(row => row.end_breeding_tonnes < 50_000.0) { collapses += 1 }
+  }
+
+  landed = averages.sum()
+  poor = averages.sorted_by(average => average)[1]
+  shares = [change / landed, min(landed / quota, most_caught)].map(
+    share => "{(share * 100.0).to_fixed(1)}%"
+  )
+  Line {
+    average_catch: landed / 11.0,
+    collapses,
+    words: "{name} {whole(landed / 11.0)} {whole(poor)} {shares.join(" ")} {collapses}",
+  }
+}
+
+test "the whole table can be worked out from the traces of its trials" with scenarios {
+  seed = each(1, 2, -3)
+  with_tool(() => {
+    sample = risky_cod()
+    traces = List.filled_by(11, at => traced_years(sample, "--seed {seed} --trace {at + 1}"))
+    lines = scenario.parse(sample.text).rules.map(rule => line_from(rule.name, traces))
+    safe = lines.filter(line => line.collapses <= 5).sorted_by(line => -line.average_catch)
+    expect 1 < safe.size < lines.size and safe.any(line => line.collapses > 0)
+
+    var expected = List<Text>()
+    for at, line in safe { expected.push("{at + 1} {line.words}") }
+    expected.extend(["", "Excluded, for collapsing too often:"])
+    for line in lines {
+      if line.collapses > 5 { expected.push("- {line.words}") }
+    }
+
+    printed = report_on(sample, "--seed {seed}")
+    expect printed.lines()[6..].map(line => line.words().list().join(" ")) == expected
+  })
+}
