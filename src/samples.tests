@@ -98,3 +98,28 @@ const calm_json = `
     ]
   }
   `
+
+// A stock of one age with no luck in it. Each fish weighs a tonne, and the surveys aren't late.
+pub fn one_age(rules: Str, fish: Int, recruits: Int, quota: Int) -> Sample {
+  Sample { text: one_age_json }
+    .set("breeding.curve.max_recruits", recruits)
+    .set("start.fish", [fish])
+    .set("opening_quota", quota)
+    .with_rules(rules)
+}
+
+const one_age_json = `
+  {
+    "years": 1,
+    "trials": 1,
+    "ages": [{ "survival": 0.5, "weight_kg": 1000, "maturity": 1, "catchability": 1 }],
+    "breeding": { "curve": { "shape": "hockey_stick", "bend_tonnes": 1 }, "noise": { "cv": 0 } },
+    "start": {},
+    "survey": { "noise": { "cv": 0 }, "delay_years": 0 },
+    "collapse": { "below": { "tonnes": 100 }, "limit": 0 }
+  }
+  `
+
+// Two rules that several tests list.
+pub const closed = `{ "name": "Closed", "method": { "type": "fixed", "tonnes": 0 } }`
+pub const quarter = `{ "name": "Quarter", "method": { "type": "proportional", "rate": 0.25 } }`
