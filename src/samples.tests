@@ -67,6 +67,11 @@ pub fn risky_cod() -> Sample {
     .set("collapse", `{ "below": { "tonnes": 50000 }, "limit": 0.5 }`)
 }
 
+// Puts fixed quotas in place of the rules. Each is named for its tonnes, as in "2000 t".
+pub fn Sample.with_quotas(self, quotas: [Int]) -> Sample {
+  @with_rules(quotas.map(tonnes => fixed_rule("{tonnes} t", tonnes)).join(", "))
+}
+
 // More recruits than the example has, so that its weights round differently.
 pub fn Sample.with_extra_recruits(self, extra: u32) -> Sample {
   @set("breeding.curve.max_recruits", 20_000_000 + Int(extra))
@@ -119,6 +124,44 @@ const one_age_json = `
     "collapse": { "below": { "tonnes": 100 }, "limit": 0 }
   }
   `
+
+// Six years of a stock that starts with `adults` t, and whose danger level is 100 t. Left alone
+// from 90 t, it ends the first four years at 125, 62.5, 131.25 and 165.625 t.
+pub fn stock_with_a_gap(adults: Int, rebuild_years: Int) -> Sample {
+  Sample { text: gap_json }
+    .set("start.fish", [0, 160, adults])
+    .set("collapse.rebuild_years", rebuild_years)
+}
+
+const gap_json = `
+  {
+    "years": 6,
+    "trials": 1,
+    "ages": [
+      { "survival": 0.5, "weight_kg": 1000, "maturity": 0, "catchability": 1 },
+      { "survival": 0.5, "weight_kg": 1000, "maturity": 0, "catchability": 1 },
+      { "survival": 0.5, "weight_kg": 1000, "maturity": 1, "catchability": 1 }
+    ],
+    "breeding": {
+      "curve": { "shape": "hockey_stick", "max_recruits": 400, "bend_tonnes": 1 },
+      "noise": { "cv": 0 }
+    },
+    "start": {},
+    "survey": { "noise": { "cv": 0 }, "delay_years": 0 },
+    "opening_quota": 0,
+    "collapse": { "below": { "tonnes": 100 }, "limit": 0 },
+    "rules": [
+      { "name": "Closed", "method": { "type": "fixed", "tonnes": 0 } },
+      { "name": "Fixed 60 t", "method": { "type": "fixed", "tonnes": 60 } }
+    ]
+  }
+  `
+
+pub fn fixed_rule(name: Str, tonnes: Int) -> Text {
+  Sample { text: `{ "method": { "type": "fixed" } }` }
+    .set("name", json.quote(name))
+    .set("method.tonnes", tonnes).text
+}
 
 // Two rules that several tests list.
 pub const closed = `{ "name": "Closed", "method": { "type": "fixed", "tonnes": 0 } }`

@@ -1,9 +1,9 @@
 // What the report says, and that its figures follow from the trials.
 import server/scenarios { CommandResult }
 import ../main { with_tool }
-import ../samples { calm, risky_cod }
+import ../samples { calm, cod, risky_cod }
 import ../scenario
-import ./running { TracedYear, report_on, run_on, traced_years, whole }
+import ./running { TracedYear, report_on, run_on, traced_years, verdicts, whole }
 
 test "the calm scenario's whole report" with scenarios {
   expected = """
@@ -105,5 +105,17 @@ test "the whole table can be worked out from the traces of its trials" with scen
 
     printed = report_on(sample, "--seed {seed}")
     expect printed.lines()[6..].map(line => line.words().list().join(" ")) == expected
+  })
+}
+
+// README.md warns of this.
+test "fish breed before they're caught, so landing every salmon looks safe" with scenarios {
+  ages = `
+    [{ "survival": 0.3, "weight_kg": 0.1, "maturity": 0, "catchability": 0 },
+     { "survival": 0, "weight_kg": 2, "maturity": 1, "catchability": 1 }]
+    `
+  sample = cod.with_quotas([0, 1_000_000]).set("ages", ages).set("breeding.curve.bend_tonnes", 2000)
+  with_tool(() => {
+    expect verdicts(report_on(sample)) == ["1: 1000000 t, 2", "2: 0 t, 2"]
   })
 }

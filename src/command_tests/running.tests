@@ -39,6 +39,12 @@ pub fn traced_years(sample: Sample, options: Str) -> List<TracedYear> {
   csv.decode<TracedYear>(output_of(sample, options), ',')
 }
 
+// Returns the rank, the name and the collapses of each rule in a report on `with_quotas`.
+pub fn verdicts(report: Str) -> List<Text> {
+  rows = report.lines().map(line => line.words().list()).filter(words => words.get(2) == "t")
+  rows.map(words => "{words[0]}: {words[1]} t, {words[words.size - 1]}")
+}
+
 // Writes an amount as the report writes one of 100 t or more.
 pub fn whole(tonnes: F64) -> Text {
   (tonnes.round().to_int() else panic("it's small")).with_commas()
