@@ -28,9 +28,7 @@ test "the unfished stock, worked out by hand" {
   expect curve.unfished_stock(two_ages) == Stock.new(two_ages, [8000.0, 8000.0])
 }
 
-test "an unfished stock is the same a year later" {
-  curve = Curve { shape: each(Shape.all), max_recruits: 8000.0, bend_tonnes: each(0.5, 4.0, 15.0) }
-  unfished = curve.unfished_stock(two_ages) else panic("this stock can sustain itself")
+fn expect_the_same_a_year_later(curve: Curve, unfished: Stock) {
   var next_year = copy unfished
   next_year.grow_older(curve.recruits(unfished.breeding_tonnes()), 1.0)
   for at, fish in unfished.fish {
@@ -38,11 +36,17 @@ test "an unfished stock is the same a year later" {
   }
 }
 
-type Percent = Int where 1 <= it <= 99
-data Stage { survival: Percent, maturity: Percent, weight_kg: Percent }
+test "an unfished stock is the same a year later" {
+  curve = Curve { shape: each(Shape.all), max_recruits: 8000.0, bend_tonnes: each(0.5, 4.0, 15.0) }
+  unfished = curve.unfished_stock(two_ages) else panic("this stock can sustain itself")
+  expect_the_same_a_year_later(curve, unfished)
+}
+
+type UpTo99 = Int where 1 <= it <= 99
+data Stage { survival: UpTo99, maturity: UpTo99, weight_kg: UpTo99 }
 type Stages = List<Stage> where 1 <= it.size <= 8
 
-test "so is one of any ages" (stages: Stages, shape: Shape) {
+test "an unfished stock of any ages is the same a year later" (stages: Stages, shape: Shape) {
   ages = stages.map(stage => Age {
     survival: F64(stage.survival) / 100.0,
     weight_kg: F64(stage.weight_kg),
@@ -52,11 +56,7 @@ test "so is one of any ages" (stages: Stages, shape: Shape) {
 
   curve = Curve { shape, max_recruits: 1e6, bend_tonnes: 4.0 }
   unfished = curve.unfished_stock(ages) else panic("the youngest alone can sustain this stock")
-  var next_year = copy unfished
-  next_year.grow_older(curve.recruits(unfished.breeding_tonnes()), 1.0)
-  for at, fish in unfished.fish {
-    expect fish > 0.0 and fish.is_near(next_year.fish[at], fish * 1e-12)
-  }
+  expect_the_same_a_year_later(curve, unfished)
 }
 
 // At its most, each curve keeps up a breeding stock of 16 t. A Ricker curve starts e times as
@@ -74,7 +74,7 @@ test "a stock that can't replace itself has no unfished level" {
   expect curve.unfished_stock(two_ages) is none
 }
 
-test "nor has one that never breeds" {
+test "a stock that never breeds has no unfished level" {
   curve = Curve { shape: each(Shape.all), max_recruits: 8000.0, bend_tonnes: 4.0 }
   expect curve.unfished_stock([two_ages[0]]) is none
 }

@@ -55,7 +55,7 @@ test "the noise has the average, the spread and the persistence that were asked 
   expect correlation(breeding, surveys).is_near(0.0, 0.02)
 }
 
-test "so has the breeding noise" {
+test "the breeding noise has the spread and the persistence that were asked for" {
   odds = Odds { ..rough, good_years: calm.good_years }
   breeding = draw(odds, 7, 1, 50_000).map(year => F64(year.breeding))
   logs = breeding.map(factor => factor.ln())

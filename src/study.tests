@@ -49,7 +49,7 @@ test "a rule's score doesn't depend on the other rules, or on their order" {
   }
 }
 
-test "nor does it depend on the other stresses" {
+test "a rule's score under a stress doesn't depend on the other stresses" {
   scenario = Scenario { ..short_cod(2), stress_tests: doubts }
   at = each(0..doubts.size)
   expect scores_by_name(Scenario { ..scenario, stress_tests: [doubts[at]] })
@@ -129,7 +129,7 @@ fn Dials.stress(self) -> Stress {
   }
 }
 
-test "so do scores under a stress" (seed: Int, delay: Few, gap: Few, dials: Dials) {
+test "scores under a stress match the model" (seed: Int, delay: Few, gap: Few, dials: Dials) {
   var scenario = short_cod(seed)
   scenario.fishery.programme.delay_years = delay
   scenario.fishery.programme.every_years = gap + 1
@@ -235,6 +235,6 @@ test "any one extreme setting gives a report or a refusal" {
   }
 }
 
-test "so do several at once" (changes: List<(u8, Extreme)>) {
+test "several extreme settings at once give a report or a refusal" (changes: List<(u8, Extreme)>) {
   expect_sound_report_or_refusal(extreme_cod(changes))
 }
