@@ -73,6 +73,16 @@ test "a rate, a cv or a bias that's typed as a percentage is refused" with scena
   })
 }
 
+test "two rules whose names read alike are refused" with scenarios {
+  sample = calm.set("rules[0].name", `"Take 12%"`).set("rules[1].name", `" Take\u00A0 12%"`)
+  with_tool(() => {
+    expect run_on(sample) == CommandResult {
+      exit_code: 1,
+      stderr: "quota: rules[1].name: is the name of an earlier rule\n",
+    }
+  })
+}
+
 test "a missing file or a wrong option exits with 2" with scenarios {
   with_tool(() => {
     expect run_command("x")

@@ -339,6 +339,8 @@ test stress_mistake {
   `"extra_delay_years": -1`      => "stresses[1].extra_delay_years: must be 0 or more"
   `"extra_delay_years": 0`       => "none"
   `"extra_delay_years": 1.5`     => "stresses[1].extra_delay_years: must be a whole number"
+  `"to_year": 0, "limit": 2`     => "stresses[1].to_year: must be 1 or more"
+  `"limit": 2, "to_year": 0`     => "stresses[1].limit: must be from 0 to 1"
   `"limit": 1.01`                => "stresses[1].limit: must be from 0 to 1"
 }
 

@@ -1,7 +1,7 @@
 // What the report says, and that its figures follow from the trials.
 import server/scenarios { CommandResult }
 import ../main { with_tool }
-import ../samples { calm, cod, risky_cod }
+import ../samples { calm, cod, one_age, risky_cod }
 import ../scenario
 import ./running { TracedYear, report_on, run_on, traced_years, verdicts, whole }
 
@@ -41,6 +41,96 @@ test "the report gives the stock at the start, and says if it dies out anyway" w
     dying = depleted.set("breeding.curve.bend_tonnes", 400)
     expect report_on(dying).lines()[1]
       == "Breeding stock: 4.00 t at the start, none in the end even if unfished"
+  })
+}
+
+test "the whole report for a stock that dies out even without fishing" with scenarios {
+  rules = `
+    { "name": "Closed", "method": { "type": "fixed", "tonnes": 0 } },
+    { "name": "Half", "method": { "type": "proportional", "rate": 0.5 } }
+    `
+  sample = one_age(rules, fish: 800, recruits: 100, quota: 0)
+    .set("years", 3)
+    .set("breeding.curve.bend_tonnes", 1600)
+    .set("collapse.below.tonnes", 60)
+  expected = """
+    1 trial of 3 years, seed 1
+    Breeding stock: 800 t at the start, none in the end even if unfished
+    Collapse: any year that ends below 60.0 t
+    Limit: at most 0 of 1 trial may collapse
+
+    Rank  Rule    Average catch (t)  Poor trial (t)  Swing  Quota caught  Collapses
+       1  Closed                  0               0   0.0%             -          0
+
+    Excluded, for collapsing too often:
+       -  Half                  188             188  96.0%        100.0%          1
+
+    """
+  with_tool(() => { expect run_on(sample) == CommandResult { stdout: expected } })
+}
+
+test "the whole report for a stock with a Ricker curve" with scenarios {
+  ages = `
+    [{ "survival": 0.5, "weight_kg": 0.5, "maturity": 0, "catchability": 0.1 },
+     { "survival": 0.7, "weight_kg": 2, "maturity": 0.5, "catchability": 0.5 },
+     { "survival": 0.6, "weight_kg": 4, "maturity": 1, "catchability": 0.8 }]
+    `
+  rules = `
+    { "name": "Fifth", "method": { "type": "proportional", "rate": 0.2 } },
+    { "name": "Keep 900", "method": { "type": "escapement", "rate": 0.5, "reserve": 900 } },
+    { "name": "Fixed 700", "method": { "type": "fixed", "tonnes": 700 } }
+    `
+  sample = calm
+    .set("ages", ages)
+    .set("breeding.curve", `{ "shape": "ricker", "max_recruits": 600000, "bend_tonnes": 1500 }`)
+    .set("start", `{ "share_of_unfished": 0.6 }`)
+    .set("opening_quota", 50)
+    .set("collapse", `{ "below": { "share_of_unfished": 0.3 }, "limit": 0 }`)
+    .with_rules(rules)
+  expected = """
+    1 trial of 8 years, seed 1
+    Breeding stock: 1,323 t at the start, 2,205 t if unfished
+    Collapse: any year that ends below 662 t
+    Limit: at most 0 of 1 trial may collapse
+
+    Rank  Rule       Average catch (t)  Poor trial (t)  Swing  Quota caught  Collapses
+       1  Keep 900                 271             271  23.1%        100.0%          0
+       2  Fifth                    264             264  17.5%        100.0%          0
+
+    Excluded, for collapsing too often:
+       -  Fixed 700                553             553   8.9%         79.0%          1
+
+    """
+  with_tool(() => {
+    expect run_on(sample, "--years 8 --trials 1") == CommandResult { stdout: expected }
+  })
+}
+
+test "a tie in catch goes to the smaller swing, and then to the earlier rule" with scenarios {
+  rules = `
+    { "name": "Rising", "max_change": 0, "allow_rise_tonnes": 64,
+      "method": { "type": "fixed", "tonnes": 1000 } },
+    { "name": "Steady B", "method": { "type": "fixed", "tonnes": 384 } },
+    { "name": "Light", "method": { "type": "fixed", "tonnes": 100 } },
+    { "name": "Steady A", "method": { "type": "fixed", "tonnes": 384 } }
+    `
+  sample = one_age(rules, fish: 1024, recruits: 256, quota: 288)
+    .set("collapse", `{ "below": { "tonnes": 257 }, "limit": 1 }`)
+  expected = """
+    3 trials of 2 years, seed 1
+    Breeding stock: 1,024 t at the start, 512 t if unfished
+    Collapse: any year that ends below 257 t
+    Limit: at most 3 of 3 trials may collapse
+
+    Rank  Rule      Average catch (t)  Poor trial (t)  Swing  Quota caught  Collapses
+       1  Steady B                384             384   0.0%        100.0%          0
+       2  Steady A                384             384   0.0%        100.0%          0
+       3  Rising                  384             384  16.7%        100.0%          0
+       4  Light                   100             100   0.0%        100.0%          0
+
+    """
+  with_tool(() => {
+    expect run_on(sample, "--years 2 --trials 3") == CommandResult { stdout: expected }
   })
 }
 

@@ -37,3 +37,33 @@ test "any size above its limit is refused with that limit, however it's given" (
     expect run_on(sample, "--{name} 2 {trace}") == mistake
   })
 }
+
+test "a size that no Int can hold is refused with its range, whatever its sign" with scenarios {
+  size = each("1000000000000000000000000000000", "-9223372036854775809")
+  reason = "must be from 1 to 10,000,000"
+  refusal = CommandResult { exit_code: 2, stderr: "quota: --trials: {reason} (see --help)\n" }
+  with_tool(() => {
+    expect run_on(calm, "--trials {size}") == refusal
+    expect run_on(calm, "--years 2 --trials={size} --seed 2") == refusal
+    expect run_on(calm.set("trials", size + each("", ".5")))
+      == CommandResult { exit_code: 1, stderr: "quota: trials: {reason}\n" }
+  })
+}
+
+test "a number that isn't a size isn't refused with a size's range" with scenarios {
+  vast = "1000000000000000000000000000000"
+  with_tool(() => {
+    expect run_on(calm, "--seed {vast}").stderr == "quota: --seed is out of range (see --help)\n"
+    expect run_on(calm.set("seed", vast)).stderr == "quota: seed: is out of range\n"
+  })
+}
+
+test "a size that isn't a number is refused for that, however long it is" with scenarios {
+  vast = "1000000000000000000000000000000"
+  with_tool(() => {
+    expect run_on(calm, "--years {vast}x").stderr
+      == "quota: --years has to be an integer (see --help)\n"
+    expect run_on(calm.set("years", "\"{vast}\"")).stderr
+      == "quota: years: must be a whole number\n"
+  })
+}

@@ -2,7 +2,7 @@
 import csv
 import server/scenarios { CommandResult, run_command }
 import ../main { with_tool }
-import ../samples { calm }
+import ../samples { calm, one_age }
 import ./running { run_on, traced_years }
 
 const calm_trace = """
@@ -38,6 +38,47 @@ test "--trace dates a survey by the year that it was made" with scenarios {
     expect rows.map(row => row.survey_year) == [none, none, 1, 1, 1, 4]
     expect rows[4].survey_tonnes == rows[0].breeding_tonnes
     expect rows[5].survey_tonnes == rows[3].breeding_tonnes
+  })
+}
+
+test "between rare, late surveys, each rule goes by those that are out" with scenarios {
+  rules = `
+    { "name": "Quarter", "method": { "type": "proportional", "rate": 0.25 } },
+    { "name": "Quarter of two", "average_of": 2,
+      "method": { "type": "proportional", "rate": 0.25 } },
+    { "name": "Fixed 300", "method": { "type": "fixed", "tonnes": 300 } }
+    `
+  sample = one_age(rules, fish: 2048, recruits: 1024, quota: 128)
+    .set("years", 7)
+    .set("survey.delay_years", 2)
+    .set("survey.every_years", 3)
+  expected = """
+    rule,year,breeding_tonnes,survey_year,survey_tonnes,quota_tonnes,catch_tonnes,recruits,end_breeding_tonnes
+    Quarter,1,2048,,,128,128,1024,1984
+    Quarter,2,1984,,,128,128,1024,1952
+    Quarter,3,1952,1,2048,512,512,1024,1744
+    Quarter,4,1744,1,2048,512,512,1024,1640
+    Quarter,5,1640,1,2048,512,512,1024,1588
+    Quarter,6,1588,4,1744,436,436,1024,1600
+    Quarter,7,1600,4,1744,436,436,1024,1606
+    Quarter of two,1,2048,,,128,128,1024,1984
+    Quarter of two,2,1984,,,128,128,1024,1952
+    Quarter of two,3,1952,1,2048,512,512,1024,1744
+    Quarter of two,4,1744,1,2048,512,512,1024,1640
+    Quarter of two,5,1640,1,2048,512,512,1024,1588
+    Quarter of two,6,1588,4,1744,474,474,1024,1581
+    Quarter of two,7,1581,4,1744,474,474,1024,1577.5
+    Fixed 300,1,2048,,,300,300,1024,1898
+    Fixed 300,2,1898,,,300,300,1024,1823
+    Fixed 300,3,1823,1,2048,300,300,1024,1785.5
+    Fixed 300,4,1785.5,1,2048,300,300,1024,1766.75
+    Fixed 300,5,1766.75,1,2048,300,300,1024,1757.375
+    Fixed 300,6,1757.375,4,1785.5,300,300,1024,1752.6875
+    Fixed 300,7,1752.6875,4,1785.5,300,300,1024,1750.34375
+
+    """
+  with_tool(() => {
+    expect run_on(sample, "--trace 1") == CommandResult { stdout: expected }
   })
 }
 

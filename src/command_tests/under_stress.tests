@@ -1,7 +1,7 @@
 // Stresses: their traces, their tables, and the rules that they exclude.
 import server/scenarios { CommandResult }
 import ../main { with_tool }
-import ../samples { Sample, calm, closed, one_age, quarter }
+import ../samples { Sample, calm, closed, cod, one_age, quarter }
 import ./running { report_on, run_on, traced_lines, traced_years }
 
 // A stock of one age that starts at its unfished level, and some stresses.
@@ -22,6 +22,16 @@ test "a stress has to start by the last year that's run, counting --years" with 
     expect run_on(sample, "--trace 1") == refusal
     expect run_on(longer, "--years 3") == refusal
     expect run_on(sample, "--years 4").exit_code == 0
+  })
+}
+
+test "a stress can't end before it starts" with scenarios {
+  stresses = `{ "name": "Plain" }, { "name": "Backwards", "from_year": 3, "to_year": 2 }`
+  with_tool(() => {
+    expect run_on(stressed_stock(closed, stresses), "--years 5") == CommandResult {
+      exit_code: 1,
+      stderr: "quota: stresses[1].to_year: can't be before from_year\n",
+    }
   })
 }
 
@@ -176,6 +186,59 @@ test "the report has a table for each stress, in the main table's order" with sc
     """
   with_tool(() => {
     expect run_on(sample, "--years 3 --trials 4") == CommandResult { stdout: expected }
+  })
+}
+
+test "the stressed example's whole report, with another size and seed" with scenarios {
+  stresses = `
+    { "name": "Survey reads high", "survey_bias": 1.3, "limit": 0.1 },
+    { "name": "Poorer breeding", "recruits_times": 0.85, "from_year": 10 }
+    `
+  sample = cod.with_stresses(stresses)
+  expected = """
+    40 trials of 25 years, seed -7
+    Breeding stock: 84,769 t at the start, 169,537 t if unfished
+    Collapse: any year that ends below 25,431 t
+    Limit: at most 2 of 40 trials may collapse
+
+    Rank  Rule                   Average catch (t)  Poor trial (t)  Swing  Quota caught  Collapses
+       1  Ramp to 15%                       10,259           7,910  41.3%        100.0%          0
+       2  Take 12%                          10,200           8,344  22.1%        100.0%          0
+       3  Fixed 8,000 t                      8,000           8,000   0.0%        100.0%          0
+       4  Keep 70,000 t                      7,724           5,210  57.7%        100.0%          0
+
+    Excluded, for collapsing too often:
+       -  Fixed 12,000 t                    11,127           8,747   1.4%         92.7%         23
+       -  Take 25%                          11,835           9,502  28.0%         99.7%         31
+
+    Excluded, for collapsing too often under a stress:
+       -  Ramp to 15%, steadied              9,513           7,197  22.8%        100.0%          0
+
+    Stress: Survey reads high
+    Limit: at most 4 of 40 trials may collapse
+    Safe  Rule                   Average catch (t)  Poor trial (t)  Swing  Quota caught  Collapses
+     yes  Ramp to 15%                       11,092           8,807  40.0%        100.0%          4
+     yes  Take 12%                          10,933           8,901  22.6%        100.0%          0
+     yes  Fixed 8,000 t                      8,000           8,000   0.0%        100.0%          0
+     yes  Keep 70,000 t                      9,042           6,367  54.7%        100.0%          0
+      no  Fixed 12,000 t                    11,127           8,747   1.4%         92.7%         23
+      no  Take 25%                          11,275           8,792  30.8%         98.5%         38
+      no  Ramp to 15%, steadied             10,446           8,000  20.9%        100.0%          6
+
+    Stress: Poorer breeding
+    Limit: at most 2 of 40 trials may collapse
+    Safe  Rule                   Average catch (t)  Poor trial (t)  Swing  Quota caught  Collapses
+     yes  Ramp to 15%                        9,399           7,170  43.5%        100.0%          1
+     yes  Take 12%                           9,627           7,918  22.2%        100.0%          0
+     yes  Fixed 8,000 t                      8,000           8,000   0.0%        100.0%          0
+     yes  Keep 70,000 t                      6,889           4,504  60.5%        100.0%          0
+      no  Fixed 12,000 t                    10,653           8,242   2.4%         88.8%         28
+      no  Take 25%                          11,045           8,969  28.4%         99.6%         36
+     yes  Ramp to 15%, steadied              8,762           6,605  24.4%        100.0%          1
+
+    """
+  with_tool(() => {
+    expect run_on(sample, "--years 25 --trials 40 --seed -7") == CommandResult { stdout: expected }
   })
 }
 
