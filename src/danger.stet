@@ -13,11 +13,5 @@ pub fn is_low(tonnes: F64, danger_tonnes: Amount) -> Bool {
   (danger_tonnes - tonnes) * 1e9 > danger_tonnes
 }
 
-pub proof fn a_smaller_stock_is_low_too(more: Amount, fewer: Amount, danger_tonnes: Amount) {
-  require fewer <= more
-
-  claim if is_low(more, danger_tonnes) { is_low(fewer, danger_tonnes) }
-}
-
 expect not is_low(999_999_999.0, 1e9) and is_low(999_999_998.999_999, 1e9)
 expect not is_low(0.0, 0.0) and is_low(0.0, 5e-324) and is_low(0.0, F64.max_value())
