@@ -4,6 +4,7 @@ part proofs/fair_comparison, proofs/idle_stress, proofs/more_fish, proofs/rebuil
 import parallel
 import ./danger { is_low }
 import ./luck
+import ./proofs/true_stock { breeding_after, fell_low, fish_after }
 import ./quota_rules { Rule }
 import ./ranking {
   Ranking, Scorecard, StressScore, beats, is_above, is_best_first, is_fragile, is_safe,
@@ -13,7 +14,6 @@ import ./scores { Outcome, Score }
 import ./stock { breeding_weight }
 import ./stresses { Stress, unstressed }
 import ./trial { Year }
-import ./true_stock { breeding_after, fell_low, fish_after, is_weighed }
 
 // Trials are numbered from 1. A trial's luck comes from its number and the seed, whatever the
 // stress and the rule.

@@ -1,15 +1,15 @@
 // One rule's run through the years of one trial.
 import ./amounts { Amount, checked }
 import ./breeding { Curve }
-import ./known_stock {
+import ./luck { YearLuck }
+import ./proofs/known_stock {
   follows_rule, known_figures, quota_after, readings_of, records_latest_survey,
 }
-import ./luck { YearLuck }
+import ./proofs/true_stock { factor_in, fish_after, has_bred, is_fished, is_weighed }
 import ./quota_rules { Rule }
 import ./stock { Stock, breeding_weight }
 import ./stresses { Stress }
 import ./surveys { Office, Programme, Survey, due_year, figures_of }
-import ./true_stock { factor_in, fish_after, has_bred, is_fished, is_weighed }
 
 // All that a trial needs apart from its stress, its rule and its luck.
 pub data Fishery {

@@ -1,7 +1,7 @@
 // Why a stress that changes nothing gives exactly the unstressed figures.
 part of study
 
-import ../same_trials { an_idle_stress_leaves_a_trial_alone, changes_nothing }
+import ./same_trials { an_idle_stress_leaves_a_trial_alone, changes_nothing }
 
 pub proof fn an_idle_stress_leaves_a_score_alone(scenario: Scenario, stress: Stress, rule: Rule) {
   require changes_nothing(scenario.fishery.programme, stress)

@@ -1,11 +1,11 @@
 // What a trial's years have to say about the true stock. Only claims use this module.
-import ./amounts { Amount }
-import ./breeding { Curve }
-import ./danger { is_low }
-import ./luck { YearLuck }
-import ./stock { Age, Stock }
-import ./stresses { Stress }
-import ./trial { Year }
+import ../amounts { Amount }
+import ../breeding { Curve }
+import ../danger { is_low }
+import ../luck { YearLuck }
+import ../stock { Age, Stock }
+import ../stresses { Stress }
+import ../trial { Year }
 
 // One of a stress's factors applies in the stress's own years, and in no others.
 pub spec fn factor_in(stress: Stress, year: Int, factor: F64) -> F64 {

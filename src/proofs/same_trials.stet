@@ -1,11 +1,11 @@
 // Why a trial is exactly as it is unstressed, for as long as its stress has changed nothing. Only
 // claims use this module.
+import ../luck { YearLuck }
+import ../quota_rules { Rule }
+import ../stresses { Stress, unstressed }
+import ../surveys { Programme, published_years }
+import ../trial { Fishery, Year, run }
 import ./known_stock { follows_rule, known_figures, readings_of, records_latest_survey }
-import ./luck { YearLuck }
-import ./quota_rules { Rule }
-import ./stresses { Stress, unstressed }
-import ./surveys { Programme, published_years }
-import ./trial { Fishery, Year, run }
 import ./true_stock { factor_in, fish_after, has_bred, is_fished, is_weighed }
 
 pub spec fn changes_nothing(programme: Programme, stress: Stress) -> Bool {

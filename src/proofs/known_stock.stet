@@ -1,10 +1,10 @@
 // What managers know of the stock in each year of a trial, and the quota that has to follow from
 // it. Only claims use this module.
-import ./luck { YearLuck }
-import ./quota_rules { Rule }
-import ./stresses { Stress }
-import ./surveys { Programme, bias_in, published_years }
-import ./trial { Fishery, Year, run }
+import ../luck { YearLuck }
+import ../quota_rules { Rule }
+import ../stresses { Stress }
+import ../surveys { Programme, bias_in, published_years }
+import ../trial { Fishery, Year, run }
 
 // What a survey would show in each of these years, whether or not one is made.
 pub spec fn readings_of(
