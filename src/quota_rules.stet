@@ -1,6 +1,6 @@
 // The candidate rules. A quota depends on the published surveys and the last quota, and this module
 // has no way to reach the stock itself.
-part proofs/worse_news
+part proofs/quota_arithmetic, proofs/worse_news
 
 import json { Json }
 import ./amounts { Amount, Share, checked }
@@ -172,39 +172,4 @@ pub fn Rule.quota(self, published: Published, last_quota: Amount) -> Amount {
   lowest = min(last_quota - step, advice.hold_at_most)
   highest = last_quota + max(step, @allow_rise_tonnes)
   checked(advice.tonnes.clamp(lowest, highest))
-}
-
-// For the same rule and the same last quota, a lower estimate never gives a larger quota.
-pub proof fn worse_news_never_raises_a_quota(
-  rule: Rule,
-  worse: Published,
-  better: Published,
-  last_quota: Amount,
-) {
-  claim if rule.estimate(figures_of(worse.surveys)) is some(low)
-      and rule.estimate(figures_of(better.surveys)) is some(high)
-      and low <= high
-      and rule.quota(worse, last_quota) returns after_worse
-      and rule.quota(better, last_quota) returns after_better {
-    after_worse <= after_better
-  }
-
-  if rule.estimate(figures_of(worse.surveys)) is some(low)
-      and rule.estimate(figures_of(better.surveys)) is some(high)
-      and low <= high
-      and rule.quota(worse, last_quota) returns _
-      and rule.quota(better, last_quota) returns _ {
-    prove 0.0 <= low and high <= F64.max_value()
-    asks_no_more_on_worse_news(rule.method, low, high)
-  }
-}
-
-proof fn share_is_no_more(share: Amount, whole: F64) {
-  claim if share <= 1.0 and 0.0 <= whole <= F64.max_value() { share * whole <= whole }
-}
-
-proof fn sum_of_figures(surveys: [Survey]) {
-  claim identical(surveys.sum(survey => F64(survey.tonnes)), figures_of(surveys).sum())
-
-  if surveys.size > 0 { sum_of_figures(surveys[..surveys.size - 1]) }
 }

@@ -1,4 +1,6 @@
 // The only link between the true stock and the rules: imperfect estimates, published late.
+part proofs/late_surveys
+
 import ./amounts { Amount, Positive, checked }
 import ./stresses { Stress }
 
@@ -143,30 +145,5 @@ pub fn Office.published(self) -> Published {
     year: @year,
     delay_years: @programme.delay_years,
     surveys: @surveys[..@published_count],
-  }
-}
-
-// With no extra delay, no survey waits for another: all those whose delay has passed are out.
-pub proof fn only_an_extra_delay_holds_surveys_up(programme: Programme, stress: Stress, year: Int) {
-  require stress.extra_delay_years == 0
-
-  claim published_years(programme, stress, year)
-    == survey_years(programme, year - programme.delay_years)
-
-  count = published_years(programme, stress, year).size
-  first_survey_years(programme, year, year - programme.delay_years, count)
-}
-
-// If the first `count` survey years are those up to some year, they're that year's survey years.
-proof fn first_survey_years(programme: Programme, through: Int, earlier: Int, count: Int) {
-  years = survey_years(programme, through)
-
-  require earlier <= through, 0 <= count <= years.size
-  require every at, year in years { (at < count) == (year <= earlier) }
-
-  claim years[..count] == survey_years(programme, earlier)
-
-  if earlier < through and through >= 1 {
-    first_survey_years(programme, through - 1, earlier, count)
   }
 }

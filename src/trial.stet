@@ -1,4 +1,6 @@
 // One rule's run through the years of one trial.
+part proofs/only_surveys_count
+
 import ./amounts { Amount, checked }
 import ./breeding { Curve }
 import ./luck { YearLuck }

@@ -1,7 +1,32 @@
-// Why no method asks for more on a lower estimate. Rounding never swaps the order of two results,
-// so it's enough to follow each formula one operation at a time.
+// Why, for the same rule and the same last quota, a lower estimate never gives a larger quota.
 part of quota_rules
 
+pub proof fn worse_news_never_raises_a_quota(
+  rule: Rule,
+  worse: Published,
+  better: Published,
+  last_quota: Amount,
+) {
+  claim if rule.estimate(figures_of(worse.surveys)) is some(low)
+      and rule.estimate(figures_of(better.surveys)) is some(high)
+      and low <= high
+      and rule.quota(worse, last_quota) returns after_worse
+      and rule.quota(better, last_quota) returns after_better {
+    after_worse <= after_better
+  }
+
+  if rule.estimate(figures_of(worse.surveys)) is some(low)
+      and rule.estimate(figures_of(better.surveys)) is some(high)
+      and low <= high
+      and rule.quota(worse, last_quota) returns _
+      and rule.quota(better, last_quota) returns _ {
+    prove 0.0 <= low and high <= F64.max_value()
+    asks_no_more_on_worse_news(rule.method, low, high)
+  }
+}
+
+// Rounding never swaps the order of two results, so it's enough to follow each formula one
+// operation at a time.
 proof fn asks_no_more_on_worse_news(method: Method, low: Amount, high: Amount) {
   require low <= high
 
