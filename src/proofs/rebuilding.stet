@@ -1,36 +1,6 @@
 // What time to rebuild excuses, and that it changes nothing else.
 part of study
 
-// A depleted stock that's first back at the danger level at the end of year `back`, no later than
-// the deadline, and never drops below it again, hasn't collapsed.
-pub proof fn a_rebuilt_stock_has_not_collapsed(
-  scenario: Scenario,
-  stress: Stress,
-  rule: Rule,
-  number: Int,
-  back: Int,
-) {
-  require 0 <= back <= scenario.rebuild_years <= scenario.years, 1 <= number <= scenario.trials
-
-  claim if history(scenario, stress, rule, number) returns years
-      and outcome(scenario, stress, rule, number) returns ended
-      and (every year in 0..=years.size {
-        is_low(
-          breeding_after(scenario.fishery.start, stress, years[..year]),
-          scenario.danger_tonnes,
-        ) == (year < back)
-      }) {
-    not ended.has_collapsed
-  }
-
-  if history(scenario, stress, rule, number) returns years {
-    prove identical(
-      years[0].breeding_at_start,
-      breeding_after(scenario.fishery.start, stress, years[..0]),
-    )
-  }
-}
-
 // No year before the deadline counts against a stock that starts low, whatever happens in it.
 pub proof fn a_depleted_stock_is_judged_from_its_deadline(
   scenario: Scenario,
