@@ -2,12 +2,11 @@
 import cli
 import io
 import system
-import ./amounts { TooLarge }
+import ./amounts { Count, TooLarge }
 import ./report
 import ./scenario { Invalid, Scenario, Trials, Years }
 import ./stresses { Stress, unstressed }
 import ./study
-import ./surveys { Count }
 import ./trace_csv
 
 // The report is only ever given the study's own results, for the scenario that it describes.

@@ -3,8 +3,8 @@
 part proofs/quota_arithmetic, proofs/worse_news
 
 import json { Json }
-import ./amounts { Amount, Share, checked }
-import ./surveys { Count, Published, Survey, figures_of }
+import ./amounts { Amount, Count, Share, checked }
+import ./surveys { Published, Survey, figures_of }
 
 pub data Rule is Json {
   name: Text,

@@ -1,14 +1,14 @@
 // Reads the user's scenario file, and checks that it describes a study that can be run.
 import json { Json }
 import unicode
-import ./amounts { Amount, Share }
+import ./amounts { Amount, Count, Share }
 import ./breeding { Curve }
 import ./luck { GoodYears, Noise, Odds }
 import ./quota_rules { Rule }
 import ./ranking { Limit }
 import ./stock { Ages, Stock }
 import ./stresses { RecruitsFactor, Stress }
-import ./surveys { Bias, Count, Delay, Programme }
+import ./surveys { Bias, Delay, Programme }
 import ./trial { Fishery }
 
 pub type Years = Count where it <= 1_000_000, "can't be more than 1,000,000"

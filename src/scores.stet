@@ -1,8 +1,7 @@
 // Boils each trial down to an outcome, and a rule's outcomes down to a score.
 import sorted
-import ./amounts { Amount, checked }
+import ./amounts { Amount, Count, checked }
 import ./danger { is_low }
-import ./surveys { Count }
 import ./trial { Year }
 
 // The amounts are yearly averages, in tonnes.

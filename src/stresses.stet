@@ -1,6 +1,6 @@
 // A way in which the scenario's assumptions might be wrong for some years.
-import ./amounts { Share }
-import ./surveys { Bias, Count, Delay }
+import ./amounts { Count, Share }
+import ./surveys { Bias, Delay }
 
 pub type RecruitsFactor = F64 where 0.0 <= it <= 2.0, "must be from 0 to 2"
 

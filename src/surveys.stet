@@ -1,10 +1,9 @@
 // The only link between the true stock and the rules: imperfect estimates, published late.
 part proofs/late_surveys
 
-import ./amounts { Amount, Positive, checked }
+import ./amounts { Amount, Count, Positive, checked }
 import ./stresses { Stress }
 
-pub type Count = Int where it >= 1, "must be 1 or more"
 pub type Delay = Int where it >= 0, "must be 0 or more"
 
 // The average estimate, as a multiple of the truth.
