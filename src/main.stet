@@ -4,7 +4,8 @@ import io
 import system
 import ./amounts { Count, TooLarge }
 import ./report
-import ./scenario { Invalid, Scenario, Trials, Years }
+import ./scenario { Invalid, Scenario }
+import ./sizes { SizeSetting, Trials, Years }
 import ./stresses { Stress, unstressed }
 import ./study
 import ./trace_csv
@@ -69,10 +70,20 @@ fn report_error(exit_code: u8, message: Str) -> u8 {
   io.report(exit_code, "quota: {system.unquoted_line(message)}")
 }
 
+// Gives the limit of a size that was refused for being too large to read.
+fn overflow_reason(refusal: cli.Error) -> Text? {
+  if refusal.reason is not :invalid { return none }
+
+  setting = try SizeSetting.all.first_where(each => each.option == refusal.name.unquoted())
+
+  // The value is an argument by itself, or is joined to its option, as in --years=30.
+  argument = Env.args()[try refusal.position]
+  setting.overflow_reason(argument.cut('=').1 else argument)
+}
+
 fn report_options(e: cli.Error) -> u8 {
-  option = e.name.unquoted()
-  reason = scenario.reason_with_limit(option.trim_prefix("--"), "{e}") else return cli.report(e)
-  report_error(2, "{option}: {reason} (see --help)")
+  reason = overflow_reason(e) else return cli.report(e)
+  report_error(2, "{e.name.unquoted()}: {reason} (see --help)")
 }
 
 fn main() -> u8 {

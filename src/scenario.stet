@@ -6,25 +6,11 @@ import ./breeding { Curve }
 import ./luck { GoodYears, Noise, Odds }
 import ./quota_rules { Rule }
 import ./ranking { Limit }
+import ./sizes { SizeSetting, Trials, Years }
 import ./stock { Ages, Stock }
 import ./stresses { RecruitsFactor, Stress }
 import ./surveys { Bias, Delay, Programme }
 import ./trial { Fishery }
-
-pub type Years = Count where it <= 1_000_000, "can't be more than 1,000,000"
-pub type Trials = Count where it <= 10_000_000, "can't be more than 10,000,000"
-
-// A number that no Int can hold never reaches those two types, and is refused as just "out of
-// range". For their settings, this returns a reason that gives the limit.
-pub fn reason_with_limit(setting: Str, refusal: Str) -> Str? {
-  if not refusal.ends_with("is out of range") { return none }
-
-  match setting {
-    "years" => "must be from 1 to 1,000,000"
-    "trials" => "must be from 1 to 10,000,000"
-    else => none
-  }
-}
 
 pub data Scenario {
   years: Years,
@@ -162,10 +148,18 @@ fn File.stress_test(self, at: Int) -> StressTest {
   StressTest { name: entry.name, stress, limit: entry.limit else @collapse.limit }
 }
 
+// Gives the limit of a size that was refused for being too large to read.
+fn overflow_reason(refusal: json.Error, source: [u8]) -> Text? {
+  if refusal.cause is not :invalid { return none }
+
+  setting = try SizeSetting.from_name(refusal.path)
+  value_at = try refusal.offset
+  setting.overflow_reason(source[value_at..])
+}
+
 pub fn parse(source: [u8]) -> Scenario {
   file = json.decode_strict<File>(source, accepts_non_finite: false) catch e {
-    reason = "{e.reason}"
-    fail invalid(e.path, reason_with_limit(e.path, reason) else reason)
+    fail invalid(e.path, overflow_reason(e, source) else "{e.reason}")
   }
 
   if file.rules.is_empty() { fail invalid("rules", "must have at least one rule") }
