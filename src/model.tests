@@ -108,8 +108,8 @@ pub fn add_trial(
   totals.landed += catches.sum()
   for at in 1..catches.size { totals.change += (catches[at] - catches[at - 1]).abs() }
 
-  level = scenario.danger_tonnes
+  level = scenario.danger.level
   is_low = truths.map(tonnes => tonnes < level - level / 1e9)
-  first_judged = if is_low[0] { scenario.rebuild_years } else { 1 }
+  first_judged = if is_low[0] { scenario.danger.rebuild_years } else { 1 }
   if is_low[first_judged..].has(true) { totals.collapses += 1 }
 }

@@ -1,7 +1,6 @@
 // The comparison, as text for people.
 import unicode { Align }
 import ./amounts { Amount }
-import ./danger { is_low }
 import ./ranking { Limit, Ranking, StressScore }
 import ./scenario { Scenario, StressTest }
 import ./scores { Score }
@@ -43,16 +42,11 @@ fn introduction(scenario: Scenario) -> List<Text> {
   var lines: List<Text> = [
     "{trials} of {scenario.years.with_noun("year", "years")}, seed {scenario.seed}",
     "Breeding stock: {tonnes(start)} t at the start, {unfished}",
-    "Collapse: any year that ends below {tonnes(scenario.danger_tonnes)} t",
+    "Collapse: any year that ends below {tonnes(scenario.danger.level)} t",
     limit_line(scenario.limit, scenario.trials),
   ]
-  if is_low(start, scenario.danger_tonnes) {
-    years = if scenario.rebuild_years == 1 {
-      "year"
-    } else {
-      "{scenario.rebuild_years.with_commas()} years"
-    }
-
+  if scenario.danger.time_to_rebuild(start) is some(count) {
+    years = if count == 1 { "year" } else { "{count.with_commas()} years" }
     lines.push(
       "The stock starts below that level, so it has only the first {years} to get above it."
     )

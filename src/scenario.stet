@@ -3,6 +3,7 @@ import json { Json }
 import unicode
 import ./amounts { Amount, Count, Share }
 import ./breeding { Curve }
+import ./danger { Danger }
 import ./luck { GoodYears, Noise, Odds }
 import ./quota_rules { Rule }
 import ./ranking { Limit }
@@ -19,8 +20,7 @@ pub data Scenario {
   fishery: Fishery,
   odds: Odds,
   unfished_tonnes: Amount?,  // none if the stock dies out even without fishing
-  danger_tonnes: Amount,
-  rebuild_years: Count,  // a depleted stock has to be back at that level by this year's end
+  danger: Danger,
   limit: Limit,
   rules: List<Rule>,
   stress_tests: List<StressTest>,
@@ -53,9 +53,9 @@ type Start = share_of_unfished(Share) | fish(List<Amount>)
 
 data Surveying { noise: Noise, bias: Bias = 1.0, delay_years: Delay, every_years: Count = 1 }
 
-data Collapse { below: Danger, limit: Limit, rebuild_years: Count = 1 }
+data Collapse { below: Level, limit: Limit, rebuild_years: Count = 1 }
 
-type Danger = share_of_unfished(Share) | tonnes(Amount)
+type Level = share_of_unfished(Share) | tonnes(Amount)
 
 data StressEntry {
   name: Text,
@@ -122,7 +122,7 @@ fn Start.stock(self, ages: Ages, unfished: Stock?) -> Stock {
   }
 }
 
-fn Danger.in_tonnes(self, unfished: Stock?) -> Amount {
+fn Level.in_tonnes(self, unfished: Stock?) -> Amount {
   match self {
     :tonnes(tonnes) => tonnes
     :share_of_unfished(share) =>
@@ -192,8 +192,10 @@ pub fn parse(source: [u8]) -> Scenario {
       survey: survey.noise,
     },
     unfished_tonnes: unfished.map(stock => stock.breeding_tonnes()),
-    danger_tonnes: file.collapse.below.in_tonnes(unfished),
-    rebuild_years: file.collapse.rebuild_years,
+    danger: Danger {
+      level: file.collapse.below.in_tonnes(unfished),
+      rebuild_years: file.collapse.rebuild_years,
+    },
     limit: file.collapse.limit,
     rules: file.rules,
     stress_tests: List.filled_by(file.stresses.size, at => file.stress_test(at)),
@@ -203,7 +205,7 @@ pub fn parse(source: [u8]) -> Scenario {
 // This isn't part of `parse`, since the command line may still change the number of years.
 pub fn Scenario.check_years(self) {
   too_late = "can't be after the last year, which is {@years}"
-  if @rebuild_years > @years { fail invalid("collapse.rebuild_years", too_late) }
+  if @danger.rebuild_years > @years { fail invalid("collapse.rebuild_years", too_late) }
   if @stress_tests.find_where(each => each.stress.from_year > @years) is some(at) {
     fail invalid("stresses[{at}].from_year", too_late)
   }

@@ -47,7 +47,7 @@ test "settings that are left out have the defaults in README.md" {
   expect scenario.odds.good_years.chance == 0.0
   expect scenario.odds.breeding.persistence == 0.0
   expect scenario.rules[0].allow_rise_tonnes == 0.0
-  expect scenario.rebuild_years == 1
+  expect scenario.danger.rebuild_years == 1
 }
 
 test "the stock starts unfished, at a share of that, or with given numbers" {
@@ -131,15 +131,15 @@ test "a boost has no upper limit" {
 }
 
 test "the danger level is in tonnes, or a share of the unfished breeding stock" {
-  expect parsed(calm).danger_tonnes == 45.0
-  expect parsed(calm.set("collapse.below", `{ "share_of_unfished": 0.25 }`)).danger_tonnes == 20.0
+  expect parsed(calm).danger.level == 45.0
+  expect parsed(calm.set("collapse.below", `{ "share_of_unfished": 0.25 }`)).danger.level == 20.0
 }
 
 test "a depleted start doesn't lower the danger level" {
   sample = calm
     .set("collapse.below", `{ "share_of_unfished": 0.25 }`)
     .set("start", `{ "share_of_unfished": 0.5 }`)
-  expect parsed(sample).danger_tonnes == 20.0
+  expect parsed(sample).danger.level == 20.0
 }
 
 test "a start and a danger level compare as their shares do" (
@@ -154,11 +154,11 @@ test "a start and a danger level compare as their shares do" (
     .with_extra_recruits(extra_recruits)
   scenario = parsed(sample)
   start_tonnes = scenario.fishery.start.breeding_tonnes()
-  expect (start_tonnes < scenario.danger_tonnes) == (start < danger)
-  expect (start_tonnes == scenario.danger_tonnes) == (start == danger)
+  expect (start_tonnes < scenario.danger.level) == (start < danger)
+  expect (start_tonnes == scenario.danger.level) == (start == danger)
 
   unfished = scenario.unfished_tonnes else panic("this stock can sustain itself")
-  expect scenario.danger_tonnes.is_near(unfished * F64(danger) / 100.0, unfished * 1e-12)
+  expect scenario.danger.level.is_near(unfished * F64(danger) / 100.0, unfished * 1e-12)
 }
 
 test "the collapse limit is read exactly, and refused if it can't be" {
@@ -168,7 +168,7 @@ test "the collapse limit is read exactly, and refused if it can't be" {
 
 test "rebuild_years goes where it belongs, and moves nothing else" {
   expect parsed(calm.set("collapse.rebuild_years", 2))
-    == Scenario { ..parsed(calm), rebuild_years: 2 }
+    == Scenario { ..parsed(calm), danger: Danger { level: 45.0, rebuild_years: 2 } }
 }
 
 fn mistake_in_names(first: Str, second: Str) -> Text {

@@ -1,7 +1,7 @@
 // Boils each trial down to an outcome, and a rule's outcomes down to a score.
 import sorted
-import ./amounts { Amount, Count, checked }
-import ./danger { is_low }
+import ./amounts { Amount, checked }
+import ./danger { Danger }
 import ./trial { Year }
 
 // The amounts are yearly averages, in tonnes.
@@ -26,25 +26,10 @@ pub data Score {
 
 fn mean(amounts: [F64]) -> Amount { checked(amounts.sum() / F64(amounts.size)) }
 
-// A stock that starts low is judged from its deadline on, and any other from year 1.
-fn collapses_in(years: [Year], danger_tonnes: Amount, rebuild_years: Count) -> Bool {
-  require rebuild_years <= years.size
+pub fn Outcome.of(years: [Year], danger: Danger) -> Outcome {
+  require danger.rebuild_years <= years.size
 
-  claim result == any at, year in years {
-    is_low(year.breeding_at_end, danger_tonnes)
-      and (at + 1 >= rebuild_years or not is_low(years[0].breeding_at_start, danger_tonnes))
-  }
-
-  excused = if is_low(years[0].breeding_at_start, danger_tonnes) { rebuild_years - 1 } else { 0 }
-  years[excused..].any(year => is_low(year.breeding_at_end, danger_tonnes))
-}
-
-pub fn Outcome.of(years: [Year], danger_tonnes: Amount, rebuild_years: Count) -> Outcome {
-  require rebuild_years <= years.size
-
-  claim if succeeds {
-    result.has_collapsed == collapses_in(years, danger_tonnes, rebuild_years)
-  }
+  claim if succeeds { result.has_collapsed == danger.has_collapsed(years) }
 
   claim if succeeds {
     identical(result.landed, years.map(year => F64(year.landed)).sum() / F64(years.size))
@@ -60,7 +45,7 @@ pub fn Outcome.of(years: [Year], danger_tonnes: Amount, rebuild_years: Count) ->
     quota: mean(years.map(year => F64(year.quota))),
     change: if changes.is_empty() { 0.0 } else { mean(changes) },
     fell_short: years.any(year => year.landed < year.quota),
-    has_collapsed: collapses_in(years, danger_tonnes, rebuild_years),
+    has_collapsed: danger.has_collapsed(years),
   }
 }
 

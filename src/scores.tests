@@ -1,3 +1,5 @@
+const below_100 = Danger { level: 100.0, rebuild_years: 1 }
+
 fn year_with(landed: Amount, breeding_at_end: Amount) -> Year {
   Year {
     breeding_at_start: 1.0,
@@ -10,11 +12,11 @@ fn year_with(landed: Amount, breeding_at_end: Amount) -> Year {
 }
 
 fn catching(catches: [F64]) -> Outcome {
-  Outcome.of(catches.map(landed => year_with(landed, 500.0)), 100.0, rebuild_years: 1)
+  Outcome.of(catches.map(landed => year_with(landed, 500.0)), below_100)
 }
 
 fn ending_at(stocks: [F64]) -> Outcome {
-  Outcome.of(stocks.map(tonnes => year_with(0.0, tonnes)), 100.0, rebuild_years: 1)
+  Outcome.of(stocks.map(tonnes => year_with(0.0, tonnes)), below_100)
 }
 
 test "a collapse is any year that ends below the danger level" {
@@ -31,7 +33,7 @@ fn collapses_by_year_3(stocks: [F64]) -> Bool {
     breeding_at_start: stocks[at],
   })
 
-  Outcome.of(years, 100.0, rebuild_years: 3).has_collapsed
+  Outcome.of(years, Danger { ..below_100, rebuild_years: 3 }).has_collapsed
 }
 
 test "a depleted stock has until the deadline to get back to the danger level" {
@@ -91,6 +93,6 @@ test "steady catches have no swing, even if there's only one, or they're all not
 }
 
 test "a fishery that never opens has no share of quota caught" {
-  closed = Outcome.of([Year { ..year_with(0.0, 500.0), quota: 0.0 }], 100.0, rebuild_years: 1)
+  closed = Outcome.of([Year { ..year_with(0.0, 500.0), quota: 0.0 }], below_100)
   expect Score.of("", [closed]).quota_caught is none
 }

@@ -56,8 +56,7 @@ fn outcome(scenario: Scenario, stress: Stress, rule: Rule, number: Int) -> Outco
       scenario.fishery.start,
       stress,
       history(scenario, stress, rule, number),
-      scenario.danger_tonnes,
-      scenario.rebuild_years,
+      scenario.danger,
     )
   }
 
@@ -78,7 +77,7 @@ fn outcome(scenario: Scenario, stress: Stress, rule: Rule, number: Int) -> Outco
 
   // Matching each year's figures to the true stock first keeps the proof about collapses quick.
   spec start = scenario.fishery.start
-  spec level = scenario.danger_tonnes
+  spec level = scenario.danger.level
   prove every at, year in years {
     is_low(year.breeding_at_end, level)
       == is_low(breeding_after(start, stress, years[..at + 1]), level)
@@ -87,7 +86,7 @@ fn outcome(scenario: Scenario, stress: Stress, rule: Rule, number: Int) -> Outco
   prove is_low(years[0].breeding_at_start, level)
     == is_low(breeding_weight(start.ages, start.fish), level)
 
-  Outcome.of(years, scenario.danger_tonnes, scenario.rebuild_years)
+  Outcome.of(years, scenario.danger)
 }
 
 spec fn has_collapsed(scenario: Scenario, stress: Stress, rule: Rule, number: Int) -> Bool {

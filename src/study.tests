@@ -167,7 +167,8 @@ test "scores match the model when a stock has time to rebuild" (
   rebuild_years: Deadline,
   dials: Dials?,
 ) {
-  scenario = Scenario { ..depleted_cod(seed, start), rebuild_years }
+  var scenario = depleted_cod(seed, start)
+  scenario.danger.rebuild_years = rebuild_years
   expect_match_with_model(scenario, dials.map(each => each.stress()) else unstressed)
 }
 
@@ -176,7 +177,7 @@ test "another year to rebuild can only take collapses away" (seed: Int, start: F
   rule = scenario.rules[at + 2]
   var last = score(scenario, unstressed, rule)
   for rebuild_years in 2..=12 {
-    scenario.rebuild_years = rebuild_years
+    scenario.danger.rebuild_years = rebuild_years
     next = score(scenario, unstressed, rule)
     expect next.collapses <= last.collapses
     expect Score { ..next, collapses: last.collapses } == last

@@ -10,7 +10,7 @@ pub proof fn more_fish_never_count_against_a_rule(
   hard: Rule,
   number: Int,
 ) {
-  require scenario.rebuild_years <= scenario.years, 1 <= number <= scenario.trials
+  require scenario.danger.rebuild_years <= scenario.years, 1 <= number <= scenario.trials
 
   claim if history(scenario, stress, gentle, number) returns more
       and history(scenario, stress, hard, number) returns fewer
@@ -21,7 +21,7 @@ pub proof fn more_fish_never_count_against_a_rule(
     with_fewer.has_collapsed
   }
 
-  level = scenario.danger_tonnes
+  level = scenario.danger.level
   if history(scenario, stress, gentle, number) returns more
       and history(scenario, stress, hard, number) returns fewer
       and (every at in 0..scenario.years {
@@ -35,8 +35,8 @@ pub proof fn more_fish_never_count_against_a_rule(
   }
 }
 
-pub proof fn a_smaller_stock_is_low_too(more: Amount, fewer: Amount, danger_tonnes: Amount) {
+pub proof fn a_smaller_stock_is_low_too(more: Amount, fewer: Amount, level: Amount) {
   require fewer <= more
 
-  claim if is_low(more, danger_tonnes) { is_low(fewer, danger_tonnes) }
+  claim if is_low(more, level) { is_low(fewer, level) }
 }

@@ -8,13 +8,13 @@ pub proof fn a_depleted_stock_is_judged_from_its_deadline(
   rule: Rule,
   number: Int,
 ) {
-  require scenario.rebuild_years <= scenario.years, 1 <= number <= scenario.trials
+  require scenario.danger.rebuild_years <= scenario.years, 1 <= number <= scenario.trials
 
   claim if history(scenario, stress, rule, number) returns years
       and outcome(scenario, stress, rule, number) returns ended
-      and is_low(years[0].breeding_at_start, scenario.danger_tonnes)
-      and (every at in scenario.rebuild_years - 1..scenario.years {
-        not is_low(years[at].breeding_at_end, scenario.danger_tonnes)
+      and is_low(years[0].breeding_at_start, scenario.danger.level)
+      and (every at in scenario.danger.rebuild_years - 1..scenario.years {
+        not is_low(years[at].breeding_at_end, scenario.danger.level)
       }) {
     not ended.has_collapsed
   }
@@ -29,16 +29,21 @@ pub proof fn rebuilding_hides_no_collapse(
   number: Int,
   at: Int,
 ) {
-  require 0 <= at < scenario.years, scenario.rebuild_years <= scenario.years
+  require 0 <= at < scenario.years, scenario.danger.rebuild_years <= scenario.years
   require 1 <= number <= scenario.trials
 
   claim if history(scenario, stress, rule, number) returns years
       and outcome(scenario, stress, rule, number) returns ended
-      and is_low(years[at].breeding_at_end, scenario.danger_tonnes)
-      and (not is_low(years[0].breeding_at_start, scenario.danger_tonnes)
-        or at + 1 >= scenario.rebuild_years) {
+      and is_low(years[at].breeding_at_end, scenario.danger.level)
+      and (not is_low(years[0].breeding_at_start, scenario.danger.level)
+        or at + 1 >= scenario.danger.rebuild_years) {
     ended.has_collapsed
   }
+}
+
+spec fn differ_only_in_deadline(one: Scenario, other: Scenario) -> Bool {
+  identical(other, Scenario { ..one, danger: other.danger })
+    and identical(other.danger.level, one.danger.level)
 }
 
 // More years to rebuild never give a rule more collapses, and change none of its other figures.
@@ -48,8 +53,8 @@ pub proof fn more_time_only_takes_collapses_away(
   stress: Stress,
   rule: Rule,
 ) {
-  require identical(later, Scenario { ..sooner, rebuild_years: later.rebuild_years })
-  require sooner.rebuild_years <= later.rebuild_years <= later.years
+  require differ_only_in_deadline(sooner, later)
+  require sooner.danger.rebuild_years <= later.danger.rebuild_years <= later.years
 
   claim if score(sooner, stress, rule) returns first and score(later, stress, rule) returns second {
     second.collapses <= first.collapses
@@ -104,7 +109,7 @@ pub proof fn the_deadline_leaves_a_trial_alone(
   rule: Rule,
   number: Int,
 ) {
-  require identical(other, Scenario { ..one, rebuild_years: other.rebuild_years })
+  require differ_only_in_deadline(one, other)
 
   claim if history(one, stress, rule, number) returns first
       and history(other, stress, rule, number) returns second {

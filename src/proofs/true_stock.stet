@@ -1,7 +1,6 @@
 // What a trial's years have to say about the true stock. Only claims use this module.
-import ../amounts { Amount }
 import ../breeding { Curve }
-import ../danger { is_low }
+import ../danger { Danger, is_low }
 import ../luck { YearLuck }
 import ../stock { Age, Stock }
 import ../stresses { Stress }
@@ -36,17 +35,11 @@ pub spec fn breeding_after(start: Stock, stress: Stress, years: [Year]) -> F64 {
 
 // The mature fish were below the danger level at the end of one of these years, and either their
 // time to rebuild was up, or they hadn't started below that level.
-pub spec fn fell_low(
-  start: Stock,
-  stress: Stress,
-  years: [Year],
-  danger_tonnes: Amount,
-  rebuild_years: Int,
-) -> Bool {
+pub spec fn fell_low(start: Stock, stress: Stress, years: [Year], danger: Danger) -> Bool {
   any at in 0..years.size {
-    is_low(breeding_after(start, stress, years[..at + 1]), danger_tonnes)
-      and (at + 1 >= rebuild_years
-        or not is_low(stock.breeding_weight(start.ages, start.fish), danger_tonnes))
+    is_low(breeding_after(start, stress, years[..at + 1]), danger.level)
+      and (at + 1 >= danger.rebuild_years
+        or not is_low(stock.breeding_weight(start.ages, start.fish), danger.level))
   }
 }
 
