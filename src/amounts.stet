@@ -7,6 +7,9 @@ pub type Positive = F64 where 0.0 < it <= F64.max_value(), "must be more than 0"
 
 pub type Share = F64 where 0.0 <= it <= 1.0, "must be from 0 to 1"
 
+// The greatest share of trials that may collapse. It's a decimal so that 29 of 100 is exactly 0.29.
+pub type Limit = Decimal(9) where 0 <= it <= 1, "must be from 0 to 1"
+
 // A number of years, trials or surveys, or a position among them that's counted from 1.
 pub type Count = Int where it >= 1, "must be 1 or more"
 

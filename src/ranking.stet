@@ -1,8 +1,6 @@
 // Ranks the rules that are safe enough, and sets the others aside.
+import ./amounts { Limit }
 import ./scores { Score }
-
-// The greatest share of trials that may collapse. It's a decimal so that 29 of 100 is exactly 0.29.
-pub type Limit = Decimal(9) where 0 <= it <= 1, "must be from 0 to 1"
 
 const limit_scale = 1_000_000_000
 

@@ -1,9 +1,10 @@
 // The comparison, as text for people.
 import unicode { Align }
-import ./amounts { Amount }
-import ./ranking { Limit, Ranking, StressScore }
-import ./scenario { Scenario, StressTest }
+import ./amounts { Amount, Limit }
+import ./ranking { Ranking, StressScore }
+import ./scenario { Scenario }
 import ./scores { Score }
+import ./stresses { Stress }
 
 // Writes whole tonnes with commas, or three significant digits of an amount that's under 100.
 fn tonnes(amount: Amount) -> Text {
@@ -73,15 +74,16 @@ fn row(verdict: Str, score: Score) -> List<Text> {
   ]
 }
 
-fn stress_section(stress_test: StressTest, trials: Size, results: [StressScore]) -> Text {
+fn stress_section(scenario: Scenario, stress: Stress, results: [StressScore]) -> Text {
   var rows: List<List<Text>> = [headings("Safe")]
   for each in results {
     rows.push(row(if ranking.is_within(each.score, each.limit) { "yes" } else { "no" }, each.score))
   }
 
   // The title is a table of one cell, so that its name is made as safe to print as a rule's.
-  title = unicode.format_table([["Stress: {stress_test.name}"]], [])
-  "\n{title}{limit_line(stress_test.limit, trials)}\n{unicode.format_table(rows, alignments)}"
+  title = unicode.format_table([["Stress: {stress.name}"]], [])
+  limit = limit_line(scenario.limit_under(stress), scenario.trials)
+  "\n{title}{limit}\n{unicode.format_table(rows, alignments)}"
 }
 
 pub fn comparison(scenario: Scenario, results: Ranking) -> Text {
@@ -109,8 +111,8 @@ pub fn comparison(scenario: Scenario, results: Ranking) -> Text {
 
   var text = lines.join("\n") + "\n"
   cards = results.ranked + results.excluded + results.fragile
-  for at, stress_test in scenario.stress_tests {
-    text += stress_section(stress_test, scenario.trials, cards.map(card => card.stressed[at]))
+  for at, stress in scenario.stresses {
+    text += stress_section(scenario, stress, cards.map(card => card.stressed[at]))
   }
 
   text

@@ -1,15 +1,14 @@
 // Reads the user's scenario file, and checks that it describes a study that can be run.
 import json { Json }
 import unicode
-import ./amounts { Amount, Count, Share }
+import ./amounts { Amount, Count, Limit, Share }
 import ./breeding { Curve }
 import ./danger { Danger }
 import ./luck { GoodYears, Noise, Odds }
 import ./quota_rules { Rule }
-import ./ranking { Limit }
 import ./sizes { SizeSetting, Trials, Years }
 import ./stock { Ages, Stock }
-import ./stresses { RecruitsFactor, Stress }
+import ./stresses { Stress }
 import ./surveys { Bias, Delay, Programme }
 import ./trial { Fishery }
 
@@ -23,11 +22,8 @@ pub data Scenario {
   danger: Danger,
   limit: Limit,
   rules: List<Rule>,
-  stress_tests: List<StressTest>,
+  stresses: List<Stress>,
 }
-
-// A stress, and the collapse limit that a rule has to stay within under it.
-pub data StressTest { name: Text, stress: Stress, limit: Limit }
 
 data File is Json {
   years: Years = 50,
@@ -40,7 +36,7 @@ data File is Json {
   opening_quota: Amount,
   collapse: Collapse,
   rules: List<Rule>,
-  stresses: List<StressEntry> = [],
+  stresses: List<Stress> = [],
 }
 
 data Breeding {
@@ -56,17 +52,6 @@ data Surveying { noise: Noise, bias: Bias = 1.0, delay_years: Delay, every_years
 data Collapse { below: Level, limit: Limit, rebuild_years: Count = 1 }
 
 type Level = share_of_unfished(Share) | tonnes(Amount)
-
-data StressEntry {
-  name: Text,
-  from_year: Count = 1,
-  to_year: Count = Int.max_value(),
-  recruits_times: RecruitsFactor = 1.0,
-  survival_times: Share = 1.0,
-  survey_bias: Bias? = none,
-  extra_delay_years: Delay = 0,
-  limit: Limit? = none,
-}
 
 // `path` says where in the file the mistake is, as in rules[2].name.
 pub data Invalid { path: Text, reason: Text }
@@ -130,24 +115,6 @@ fn Level.in_tonnes(self, unfished: Stock?) -> Amount {
   }
 }
 
-fn File.stress_test(self, at: Int) -> StressTest {
-  entry = @stresses[at]
-  if entry.to_year < entry.from_year {
-    fail invalid("stresses[{at}].to_year", "can't be before from_year")
-  }
-
-  stress = Stress {
-    from_year: entry.from_year,
-    to_year: entry.to_year,
-    recruits_times: entry.recruits_times,
-    survival_times: entry.survival_times,
-    survey_bias: entry.survey_bias,
-    extra_delay_years: entry.extra_delay_years,
-  }
-
-  StressTest { name: entry.name, stress, limit: entry.limit else @collapse.limit }
-}
-
 // Gives the limit of a size that was refused for being too large to read.
 fn overflow_reason(refusal: json.Error, source: [u8]) -> Text? {
   if refusal.cause is not :invalid { return none }
@@ -164,7 +131,7 @@ pub fn parse(source: [u8]) -> Scenario {
 
   if file.rules.is_empty() { fail invalid("rules", "must have at least one rule") }
   check_names(file.rules.map(rule => rule.name), "rules", "rule")
-  check_names(file.stresses.map(entry => entry.name), "stresses", "stress")
+  check_names(file.stresses.map(stress => stress.name), "stresses", "stress")
   oldest = file.ages.size - 1
   if file.ages[oldest].survival == 1.0 {
     fail invalid("ages[{oldest}].survival", "must be below 1, or the oldest fish would never die")
@@ -172,7 +139,7 @@ pub fn parse(source: [u8]) -> Scenario {
 
   unfished = file.breeding.curve.unfished_stock(file.ages)
   survey = file.survey
-  Scenario {
+  scenario = Scenario {
     years: file.years,
     trials: file.trials,
     seed: file.seed,
@@ -198,20 +165,28 @@ pub fn parse(source: [u8]) -> Scenario {
     },
     limit: file.collapse.limit,
     rules: file.rules,
-    stress_tests: List.filled_by(file.stresses.size, at => file.stress_test(at)),
+    stresses: file.stresses,
   }
+
+  if scenario.stresses.find_where(stress => stress.to_year < stress.from_year) is some(at) {
+    fail invalid("stresses[{at}].to_year", "can't be before from_year")
+  }
+
+  scenario
 }
 
 // This isn't part of `parse`, since the command line may still change the number of years.
 pub fn Scenario.check_years(self) {
   too_late = "can't be after the last year, which is {@years}"
   if @danger.rebuild_years > @years { fail invalid("collapse.rebuild_years", too_late) }
-  if @stress_tests.find_where(each => each.stress.from_year > @years) is some(at) {
+  if @stresses.find_where(stress => stress.from_year > @years) is some(at) {
     fail invalid("stresses[{at}].from_year", too_late)
   }
 }
 
 pub fn Scenario.stress_named(self, name: Str) -> Stress? {
   wanted = as_read(name)
-  @stress_tests.first_where(each => as_read(each.name) == wanted)?.stress
+  @stresses.first_where(stress => as_read(stress.name) == wanted)
 }
+
+pub fn Scenario.limit_under(self, stress: Stress) -> Limit { stress.limit else @limit }

@@ -296,23 +296,24 @@ const storm = `
 
 test "each setting of a stress goes where it belongs, or has its default" {
   stress = Stress {
+    name: "Storm",
     from_year: 2,
     to_year: 7,
     recruits_times: 1.5,
     survival_times: 0.5,
     survey_bias: 1.25,
     extra_delay_years: 3,
+    limit: 0.75,
   }
 
-  expect parsed(calm.with_stresses(storm + `, { "name": "Plain" }`)).stress_tests == [
-    StressTest { name: "Storm", stress, limit: 0.75 },
-    StressTest { name: "Plain", stress: unstressed, limit: 0.25 },
-  ]
+  scenario = parsed(calm.with_stresses(storm + `, { "name": "Plain" }`))
+  expect scenario.stresses == [stress, Stress { ..unstressed, name: "Plain" }]
+  expect scenario.stresses.map(each => scenario.limit_under(each)) == [0.75, 0.25]
 }
 
 test "a stress doesn't move the start, the unfished level, the danger level or anything else" {
   sample = cod.with_stresses(each("", storm))
-  expect Scenario { ..parsed(sample), stress_tests: [] } == parsed(cod)
+  expect Scenario { ..parsed(sample), stresses: [] } == parsed(cod)
 }
 
 // Returns the mistake in a second stress that has these settings.

@@ -165,12 +165,13 @@ fn scorecard(scenario: Scenario, rule: Rule) -> Scorecard {
     identical(result.unstressed, score(scenario, unstressed, rule))
   }
 
-  // Each stress is run by itself, and its score is paired with its own limit.
-  claim if succeeds { result.stressed.size == scenario.stress_tests.size }
+  // Each stress is run by itself, and its score is paired with its own limit, or else the
+  // scenario's.
+  claim if succeeds { result.stressed.size == scenario.stresses.size }
   claim if succeeds {
-    every at, each in scenario.stress_tests {
-      identical(result.stressed[at].score, score(scenario, each.stress, rule))
-        and result.stressed[at].limit == each.limit
+    every at, stress in scenario.stresses {
+      identical(result.stressed[at].score, score(scenario, stress, rule))
+        and result.stressed[at].limit == (stress.limit else scenario.limit)
     }
   }
 
@@ -181,17 +182,18 @@ fn scorecard(scenario: Scenario, rule: Rule) -> Scorecard {
 
   Scorecard {
     unstressed: score(scenario, unstressed, rule),
-    stressed: scenario.stress_tests.map(each => StressScore {
-      score: score(scenario, each.stress, rule),
-      limit: each.limit,
+    stressed: scenario.stresses.map(stress => StressScore {
+      score: score(scenario, stress, rule),
+      limit: scenario.limit_under(stress),
     }),
   }
 }
 
 // The share of trials that collapsed under some stress is above that stress's limit.
 spec fn fails_a_stress(scenario: Scenario, card: Scorecard) -> Bool {
-  card.stressed.size != scenario.stress_tests.size or any at, each in scenario.stress_tests {
-    card.stressed[at].score.collapses * 1_000_000_000 > each.limit.units * scenario.trials
+  card.stressed.size != scenario.stresses.size or any at, stress in scenario.stresses {
+    limit = stress.limit else scenario.limit
+    card.stressed[at].score.collapses * 1_000_000_000 > limit.units * scenario.trials
   }
 }
 

@@ -2,7 +2,7 @@ import ./breeding { Shape }
 import ./model
 import ./report
 import ./samples { calm, cod, cod_at }
-import ./scenario { Invalid, StressTest, parse }
+import ./scenario { Invalid, parse }
 
 fn short_cod(seed: Int) -> Scenario { Scenario { ..parse(cod.text), years: 12, trials: 6, seed } }
 
@@ -15,14 +15,10 @@ fn summary(score: Score) -> (Text, F64, Int) {
   (score.name, score.average_catch.round(), score.collapses)
 }
 
-const doubts: List<StressTest> = [
-  StressTest { name: "High", stress: Stress { survey_bias: 2.0 }, limit: 0 },
-  StressTest { name: "Late", stress: Stress { to_year: 4, extra_delay_years: 3 }, limit: 0.5 },
-  StressTest {
-    name: "Lean",
-    stress: Stress { recruits_times: 0.5, survival_times: 0.9 },
-    limit: 0,
-  },
+const doubts: List<Stress> = [
+  Stress { name: "High", survey_bias: 2.0, limit: 0 },
+  Stress { name: "Late", to_year: 4, extra_delay_years: 3, limit: 0.5 },
+  Stress { name: "Lean", recruits_times: 0.5, survival_times: 0.9, limit: 0 },
 ]
 
 test "the calm scenario, worked out by hand" {
@@ -41,7 +37,7 @@ test "a seed repeats its results, and another seed doesn't" {
 
 test "a rule's score doesn't depend on the other rules, or on their order" {
   var scenario = short_cod(each(1, -1, Int.max_value()))
-  if each(false, true) { scenario.stress_tests = doubts }
+  if each(false, true) { scenario.stresses = doubts }
   together = scores_by_name(scenario)
   expect scores_by_name(Scenario { ..scenario, rules: scenario.rules.reversed() }) == together
   for rule in scenario.rules {
@@ -50,9 +46,9 @@ test "a rule's score doesn't depend on the other rules, or on their order" {
 }
 
 test "a rule's score under a stress doesn't depend on the other stresses" {
-  scenario = Scenario { ..short_cod(2), stress_tests: doubts }
+  scenario = Scenario { ..short_cod(2), stresses: doubts }
   at = each(0..doubts.size)
-  expect scores_by_name(Scenario { ..scenario, stress_tests: [doubts[at]] })
+  expect scores_by_name(Scenario { ..scenario, stresses: [doubts[at]] })
     == scores_by_name(scenario).map(card => Scorecard { ..card, stressed: [card.stressed[at]] })
 }
 
@@ -82,7 +78,7 @@ test "every rule meets the same luck in a trial, and the next trial's is differe
 test "a trial keeps its luck under a stress" {
   scenario = short_cod(3)
   rule = scenario.rules[2]
-  expect luck_met(scenario, Stress { survival_times: 0.9 }, rule, 1)
+  expect luck_met(scenario, Stress { name: "Lean", survival_times: 0.9 }, rule, 1)
     == luck_met(scenario, unstressed, rule, 1)
 }
 
@@ -120,6 +116,7 @@ data Dials { start: Few, length: Few, recruits: Few, survival: Few, bias: Few?, 
 
 fn Dials.stress(self) -> Stress {
   Stress {
+    name: "Drawn",
     from_year: 1 + 2 * @start,
     to_year: 1 + 2 * @start + @length * @length,
     recruits_times: F64(@recruits) / 2.0,
@@ -147,7 +144,13 @@ test "before a stress's first year, a trial is as it is unstressed" (seed: Int, 
 
 test "a stress that changes nothing gives the unstressed scores" {
   scenario = short_cod(4)
-  stress = Stress { from_year: 3, to_year: 9, survey_bias: scenario.fishery.programme.bias }
+  stress = Stress {
+    name: "Idle",
+    from_year: 3,
+    to_year: 9,
+    survey_bias: scenario.fishery.programme.bias,
+  }
+
   for rule in scenario.rules {
     expect score(scenario, stress, rule) == score(scenario, unstressed, rule)
   }

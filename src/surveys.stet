@@ -68,7 +68,7 @@ pub spec fn published_years(programme: Programme, stress: Stress, year: Int) -> 
 // Holds every survey that has been made, and gives out only those that are due.
 pub type Office {
   pub readonly programme: Programme,
-  pub readonly stress: Stress,
+  pub readonly stress: read Stress,
   pub readonly year: Size = 0,
   surveys: List<Survey> = [],
   published_count: Size = 0,

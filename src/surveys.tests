@@ -35,7 +35,7 @@ test "an estimate that no float can hold is a failure" {
 }
 
 fn late(from_year: Count, to_year: Count, extra_delay_years: Delay) -> Stress {
-  Stress { from_year, to_year, extra_delay_years }
+  Stress { name: "Late", from_year, to_year, extra_delay_years }
 }
 
 test "surveys that are due sooner wait for a late one, and come out with it" {
@@ -53,7 +53,7 @@ test "a survey that never comes out holds up all the later ones" {
 }
 
 test "a stress replaces the bias of the surveys that are taken in its years" {
-  stress = Stress { from_year: 2, to_year: 2, survey_bias: 2.0 }
+  stress = Stress { name: "High", from_year: 2, to_year: 2, survey_bias: 2.0 }
   var office = Office.new(Programme { delay_years: 1, every_years: 1, bias: 0.5 }, stress)
   for _ in 0..4 { office.start_year(100.0, 1.0) }
   expect office.published().surveys.map(survey => survey.tonnes) == [50.0, 200.0, 50.0]

@@ -64,7 +64,14 @@ test "a survey's error first reaches the quota when that survey is published" {
 
 test "a stress changes the recruits and the survival of its own years alone" {
   closed = Rule { name: "closed", method: :fixed(Fixed { tonnes: 0.0 }) }
-  stress = Stress { from_year: 2, to_year: 3, recruits_times: 2.0, survival_times: 0.5 }
+  stress = Stress {
+    name: "Odd",
+    from_year: 2,
+    to_year: 3,
+    recruits_times: 2.0,
+    survival_times: 0.5,
+  }
+
   years = run(small_fishery(1), stress, closed, [average_year; 4])
   expect years.map(year => year.recruits) == [80.0, 160.0, 160.0, 80.0]
   expect years.map(year => year.breeding_at_end) == [80.0, 40.0, 50.0, 105.0]

@@ -8,7 +8,7 @@ pub proof fn other_entries_make_no_difference(
   stress: Stress,
   rule: Rule,
 ) {
-  require identical(other, Scenario { ..one, rules: other.rules, stress_tests: other.stress_tests })
+  require identical(other, Scenario { ..one, rules: other.rules, stresses: other.stresses })
 
   claim if score(one, stress, rule) returns first and score(other, stress, rule) returns second {
     identical(first, second)
