@@ -12,9 +12,9 @@ pub data Scorecard { unstressed: Score, stressed: List<StressScore> }
 
 // The excluded rules of each kind are in the order that they were given.
 pub data Ranking {
-  ranked: List<Scorecard>,    // the best is first
-  excluded: List<Scorecard>,  // above the unstressed limit
-  fragile: List<Scorecard>,   // excluded too, but only for being above a stress's limit
+  ranked: List<Scorecard>,                 // the best is first
+  excluded_unstressed: List<Scorecard>,    // above the unstressed limit
+  excluded_under_stress: List<Scorecard>,  // within that limit, but above a stress's
 }
 
 pub fn allowed_collapses(limit: Limit, trials: Size) -> Int {
@@ -39,7 +39,7 @@ pub spec fn is_safe(card: Scorecard, limit: Limit) -> Bool {
     and every each in card.stressed { not is_above(each.score, each.limit) }
 }
 
-pub spec fn is_fragile(card: Scorecard, limit: Limit) -> Bool {
+pub spec fn is_above_only_under_stress(card: Scorecard, limit: Limit) -> Bool {
   not is_above(card.unstressed, limit) and not is_safe(card, limit)
 }
 
@@ -61,9 +61,12 @@ pub spec fn is_best_first(ranked: [Scorecard]) -> Bool {
 
 pub fn rank(cards: [Scorecard], limit: Limit) -> Ranking {
   claim every card in result.ranked { is_safe(card, limit) }
-  claim every card in result.excluded { is_above(card.unstressed, limit) }
-  claim every card in result.fragile { is_fragile(card, limit) }
-  claim is_permutation(result.ranked + result.excluded + result.fragile, cards)
+  claim every card in result.excluded_unstressed { is_above(card.unstressed, limit) }
+  claim every card in result.excluded_under_stress { is_above_only_under_stress(card, limit) }
+  claim is_permutation(
+    result.ranked + result.excluded_unstressed + result.excluded_under_stress,
+    cards,
+  )
 
   // With a limit of zero, no rule that ever collapsed is recommended.
   claim if limit == 0 {
@@ -82,27 +85,40 @@ pub fn rank(cards: [Scorecard], limit: Limit) -> Ranking {
     cards.filter(card => is_safe(card, limit)),
     (a, b) => beats(a.unstressed, b.unstressed),
   )
-  claim identical(result.excluded, cards.filter(card => is_above(card.unstressed, limit)))
-  claim identical(result.fragile, cards.filter(card => is_fragile(card, limit)))
+  claim identical(
+    result.excluded_unstressed,
+    cards.filter(card => is_above(card.unstressed, limit)),
+  )
+  claim identical(
+    result.excluded_under_stress,
+    cards.filter(card => is_above_only_under_stress(card, limit)),
+  )
 
-  var ranked = List<Scorecard>(), excluded = List<Scorecard>(), fragile = List<Scorecard>()
+  var ranked = List<Scorecard>()
+  var excluded_unstressed = List<Scorecard>(), excluded_under_stress = List<Scorecard>()
   for at, card in cards {
     invariant identical(ranked, cards[..at].filter(each => is_safe(each, limit)))
-    invariant identical(excluded, cards[..at].filter(each => is_above(each.unstressed, limit)))
-    invariant identical(fragile, cards[..at].filter(each => is_fragile(each, limit)))
+    invariant identical(
+      excluded_unstressed,
+      cards[..at].filter(each => is_above(each.unstressed, limit)),
+    )
+    invariant identical(
+      excluded_under_stress,
+      cards[..at].filter(each => is_above_only_under_stress(each, limit)),
+    )
 
     if not is_within(card.unstressed, limit) {
-      excluded.push(card)
+      excluded_unstressed.push(card)
     } else if card.stressed.all(each => is_within(each.score, each.limit)) {
       ranked.push(card)
     } else {
-      fragile.push(card)
+      excluded_under_stress.push(card)
     }
   }
 
   // Taking the split and the sort one at a time keeps the proofs quick.
   spec unsorted = ranked
-  prove is_permutation(unsorted + excluded + fragile, cards)
+  prove is_permutation(unsorted + excluded_unstressed + excluded_under_stress, cards)
   prove identical(unsorted, cards.filter(card => is_safe(card, limit)))
   ranked.sort_by(card => {
     score = card.unstressed
@@ -110,9 +126,12 @@ pub fn rank(cards: [Scorecard], limit: Limit) -> Ranking {
   })
 
   // The sort only reorders the safe rules, and it's stable.
-  prove is_permutation(ranked + excluded + fragile, unsorted + excluded + fragile)
+  prove is_permutation(
+    ranked + excluded_unstressed + excluded_under_stress,
+    unsorted + excluded_unstressed + excluded_under_stress,
+  )
   prove keeps_ties(ranked, unsorted, (a, b) => beats(a.unstressed, b.unstressed))
   prove is_best_first(ranked)
   prove every at in 1..ranked.size { not beats(ranked[at].unstressed, ranked[at - 1].unstressed) }
-  Ranking { ranked, excluded, fragile }
+  Ranking { ranked, excluded_unstressed, excluded_under_stress }
 }

@@ -18,8 +18,8 @@ fn names(cards: [Scorecard]) -> Text { cards.map(card => card.unstressed.name).j
 // Returns the ranked names, and then the excluded ones after a slash, when there's no stress.
 fn order(scores: [Score], limit: Limit) -> Text {
   ranking = rank(scores.map(score => Scorecard { unstressed: score, stressed: [] }), limit)
-  expect ranking.fragile.is_empty()
-  "{names(ranking.ranked)}/{names(ranking.excluded)}"
+  expect ranking.excluded_under_stress.is_empty()
+  "{names(ranking.ranked)}/{names(ranking.excluded_unstressed)}"
 }
 
 test allowed_collapses {
@@ -73,6 +73,9 @@ test "a rule has to be within every limit, and is ranked by its unstressed catch
     stressed_card("f", 60.0, (0, 0, 0)),
   ]
   ranking = rank(cards, 0.05)
-  expect [names(ranking.ranked), names(ranking.excluded), names(ranking.fragile)]
-    == ["fa", "ce", "bd"]
+  expect [
+    names(ranking.ranked),
+    names(ranking.excluded_unstressed),
+    names(ranking.excluded_under_stress),
+  ] == ["fa", "ce", "bd"]
 }

@@ -89,12 +89,14 @@ fn stress_section(scenario: Scenario, stress: Stress, results: [StressScore]) ->
 pub fn comparison(scenario: Scenario, results: Ranking) -> Text {
   var rows: List<List<Text>> = [headings("Rank")]
   for at, card in results.ranked { rows.push(row("{at + 1}", card.unstressed)) }
-  for card in results.excluded + results.fragile { rows.push(row("-", card.unstressed)) }
+  for card in results.excluded_unstressed + results.excluded_under_stress {
+    rows.push(row("-", card.unstressed))
+  }
 
   // The three groups are laid out as one table, so that their columns line up.
   table_text = unicode.format_table(rows, alignments)
   first_excluded = 1 + results.ranked.size
-  first_fragile = first_excluded + results.excluded.size
+  first_fragile = first_excluded + results.excluded_unstressed.size
   var lines = introduction(scenario)
   lines.push("")
   if results.ranked.is_empty() { lines.push("No rule stays within the collapse limit.\n") }
@@ -110,7 +112,7 @@ pub fn comparison(scenario: Scenario, results: Ranking) -> Text {
   }
 
   var text = lines.join("\n") + "\n"
-  cards = results.ranked + results.excluded + results.fragile
+  cards = results.ranked + results.excluded_unstressed + results.excluded_under_stress
   for at, stress in scenario.stresses {
     text += stress_section(scenario, stress, cards.map(card => card.stressed[at]))
   }

@@ -7,7 +7,8 @@ import ./luck
 import ./proofs/true_stock { breeding_after, fell_low, fish_after }
 import ./quota_rules { Rule }
 import ./ranking {
-  Ranking, Scorecard, StressScore, beats, is_above, is_best_first, is_fragile, is_safe,
+  Ranking, Scorecard, StressScore, beats, is_above, is_best_first, is_above_only_under_stress,
+  is_safe,
 }
 import ./scenario { Scenario }
 import ./scores { Outcome, Score }
@@ -201,7 +202,7 @@ pub fn compare(scenario: Scenario) -> Ranking {
   // Each rule's own scorecard is there exactly once, and nothing else is.
   spec own = scenario.rules.map(rule => scorecard(scenario, rule))
   claim if succeeds {
-    is_permutation(result.ranked + result.excluded + result.fragile, own)
+    is_permutation(result.ranked + result.excluded_unstressed + result.excluded_under_stress, own)
   }
 
   claim if succeeds { is_best_first(result.ranked) }
@@ -213,15 +214,22 @@ pub fn compare(scenario: Scenario) -> Ranking {
   }
 
   claim if succeeds {
-    identical(result.excluded, own.filter(card => is_above(card.unstressed, scenario.limit)))
+    identical(
+      result.excluded_unstressed,
+      own.filter(card => is_above(card.unstressed, scenario.limit)),
+    )
   }
 
   claim if succeeds {
-    identical(result.fragile, own.filter(card => is_fragile(card, scenario.limit)))
+    identical(
+      result.excluded_under_stress,
+      own.filter(card => is_above_only_under_stress(card, scenario.limit)),
+    )
   }
 
   claim if succeeds {
-    result.ranked.size + result.excluded.size + result.fragile.size == scenario.rules.size
+    result.ranked.size + result.excluded_unstressed.size + result.excluded_under_stress.size
+      == scenario.rules.size
   }
 
   // No rule is ranked if its share of collapsed trials is above the scenario's limit or a stress's.
@@ -234,11 +242,11 @@ pub fn compare(scenario: Scenario) -> Ranking {
 
   // No other rule is excluded, and each is excluded for the reason that's given.
   claim if succeeds {
-    every card in result.excluded { card.unstressed.collapses * 1_000_000_000 > most }
+    every card in result.excluded_unstressed { card.unstressed.collapses * 1_000_000_000 > most }
   }
 
   claim if succeeds {
-    every card in result.fragile {
+    every card in result.excluded_under_stress {
       card.unstressed.collapses * 1_000_000_000 <= most and fails_a_stress(scenario, card)
     }
   }

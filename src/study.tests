@@ -8,7 +8,9 @@ fn short_cod(seed: Int) -> Scenario { Scenario { ..parse(cod.text), years: 12, t
 
 fn scores_by_name(scenario: Scenario) -> List<Scorecard> {
   ranking = compare(scenario)
-  (ranking.ranked + ranking.excluded + ranking.fragile).sorted_by(card => card.unstressed.name[..])
+  (ranking.ranked + ranking.excluded_unstressed + ranking.excluded_under_stress).sorted_by(
+    card => card.unstressed.name[..]
+  )
 }
 
 fn summary(score: Score) -> (Text, F64, Int) {
@@ -27,7 +29,7 @@ test "the calm scenario, worked out by hand" {
   // "half" lands 16, 40 and 36 tonnes, and "greedy" lands 80, 40 and 40.
   expect ranking.ranked.map(card => summary(card.unstressed))
     == [("half", 31.0, 0), ("modest", 10.0, 0)]
-  expect ranking.excluded.map(card => summary(card.unstressed)) == [("greedy", 53.0, 4)]
+  expect ranking.excluded_unstressed.map(card => summary(card.unstressed)) == [("greedy", 53.0, 4)]
 }
 
 test "a seed repeats its results, and another seed doesn't" {
