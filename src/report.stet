@@ -1,10 +1,13 @@
 // The comparison, as text for people.
 import unicode { Align }
 import ./amounts { Amount, Limit }
-import ./ranking { Ranking, StressScore }
+import ./ranking { Ranking, Scorecard, StressScore }
 import ./scenario { Scenario }
 import ./scores { Score }
 import ./stresses { Stress }
+
+// Some whole lines of the report. A blank line is printed between one paragraph and the next.
+type Paragraph = Text
 
 // Writes whole tonnes with commas, or three significant digits of an amount that's under 100.
 fn tonnes(amount: Amount) -> Text {
@@ -32,7 +35,7 @@ fn limit_line(limit: Limit, trials: Size) -> Text {
   "Limit: at most {allowed.with_commas()} of {trials.with_noun("trial", "trials")} may collapse"
 }
 
-fn introduction(scenario: Scenario) -> List<Text> {
+fn introduction(scenario: Scenario) -> Paragraph {
   start = scenario.fishery.start.breeding_tonnes()
   unfished = match scenario.unfished_tonnes {
     some(amount) => "{tonnes(amount)} t if unfished"
@@ -53,7 +56,7 @@ fn introduction(scenario: Scenario) -> List<Text> {
     )
   }
 
-  lines
+  lines.join("\n") + "\n"
 }
 
 fn headings(verdict: Str) -> List<Text> {
@@ -74,7 +77,48 @@ fn row(verdict: Str, score: Score) -> List<Text> {
   ]
 }
 
-fn stress_section(scenario: Scenario, stress: Stress, results: [StressScore]) -> Text {
+// A rule's place in the main table. The first rule of an excluded group has the group's heading.
+data Entry { heading: Str?, rank: Text, card: read Scorecard }
+
+fn ranked_entries(cards: [Scorecard]) -> List<Entry> {
+  List.filled_by(cards.size, at => Entry { heading: none, rank: "{at + 1}", card: cards[at] })
+}
+
+fn excluded_entries(heading: Str, cards: [Scorecard]) -> List<Entry> {
+  List.filled_by(cards.size, at => Entry {
+    heading: if at == 0 { heading } else { none },
+    rank: "-",
+    card: cards[at],
+  })
+}
+
+// Every table lists the rules in this order.
+fn entries_of(results: Ranking) -> List<Entry> {
+  ranked_entries(results.ranked)
+    + excluded_entries("Excluded, for collapsing too often:", results.excluded_unstressed)
+    + excluded_entries(
+      "Excluded, for collapsing too often under a stress:",
+      results.excluded_under_stress,
+    )
+}
+
+// Returns a paragraph for each group. They're laid out as one table, so that their columns line up.
+fn main_table(entries: [Entry]) -> List<Paragraph> {
+  var rows: List<List<Text>> = [headings("Rank")]
+  for entry in entries { rows.push(row(entry.rank, entry.card.unstressed)) }
+
+  table_text = unicode.format_table(rows, alignments)
+  lines = table_text.lines()
+  var paragraphs: List<Paragraph> = ["{lines[0]}\n"]
+  for at, line in lines[1..] {
+    if entries[at].heading is some(heading) { paragraphs.push("{heading}\n") }
+    paragraphs[paragraphs.size - 1].add("{line}\n")
+  }
+
+  paragraphs
+}
+
+fn stress_section(scenario: Scenario, stress: Stress, results: [StressScore]) -> Paragraph {
   var rows: List<List<Text>> = [headings("Safe")]
   for each in results {
     rows.push(row(if ranking.is_within(each.score, each.limit) { "yes" } else { "no" }, each.score))
@@ -83,39 +127,20 @@ fn stress_section(scenario: Scenario, stress: Stress, results: [StressScore]) ->
   // The title is a table of one cell, so that its name is made as safe to print as a rule's.
   title = unicode.format_table([["Stress: {stress.name}"]], [])
   limit = limit_line(scenario.limit_under(stress), scenario.trials)
-  "\n{title}{limit}\n{unicode.format_table(rows, alignments)}"
+  "{title}{limit}\n{unicode.format_table(rows, alignments)}"
 }
 
 pub fn comparison(scenario: Scenario, results: Ranking) -> Text {
-  var rows: List<List<Text>> = [headings("Rank")]
-  for at, card in results.ranked { rows.push(row("{at + 1}", card.unstressed)) }
-  for card in results.excluded_unstressed + results.excluded_under_stress {
-    rows.push(row("-", card.unstressed))
+  entries = entries_of(results)
+  var paragraphs: List<Paragraph> = [introduction(scenario)]
+  if results.ranked.is_empty() {
+    paragraphs.push("No rule stays within the collapse limit.\n")
   }
 
-  // The three groups are laid out as one table, so that their columns line up.
-  table_text = unicode.format_table(rows, alignments)
-  first_excluded = 1 + results.ranked.size
-  first_fragile = first_excluded + results.excluded_unstressed.size
-  var lines = introduction(scenario)
-  lines.push("")
-  if results.ranked.is_empty() { lines.push("No rule stays within the collapse limit.\n") }
-  for at, line in table_text.lines() {
-    // An empty group starts where the next one does, and has no heading.
-    if at == first_fragile {
-      lines.push("\nExcluded, for collapsing too often under a stress:")
-    } else if at == first_excluded {
-      lines.push("\nExcluded, for collapsing too often:")
-    }
-
-    lines.push(line)
-  }
-
-  var text = lines.join("\n") + "\n"
-  cards = results.ranked + results.excluded_unstressed + results.excluded_under_stress
+  paragraphs += main_table(entries)
   for at, stress in scenario.stresses {
-    text += stress_section(scenario, stress, cards.map(card => card.stressed[at]))
+    paragraphs.push(stress_section(scenario, stress, entries.map(entry => entry.card.stressed[at])))
   }
 
-  text
+  paragraphs.join("\n")
 }
