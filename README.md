@@ -1,16 +1,24 @@
 # Fishing Quota Rehearsal
 
-`quota` tests catch-setting rules on a simulated, age-structured fish stock. Good breeding years
-come by chance, and the rules see only noisy, late surveys. It ranks the rules by average catch,
-and excludes those under which the stock collapses more often than you allow, whether your
-assumptions are right or are wrong in the ways that you list as [stresses](#stresses).
+`quota` is a command for fishery advisers who have to choose a rule for setting each year's catch
+quota. You describe a fish stock and some candidate rules, and it simulates decades of fishing under
+each rule, many times over. Good breeding years come by chance, and the rules see only noisy, late
+surveys. It then ranks the rules by average catch, and excludes those under which the stock
+collapses more often than you allow.
 
 **In this model fish breed before they're caught, so it understates the risk for a stock that's
 fished before it breeds,** such as salmon or squid. For those, it can rank a quota that lands every
 adult first, and call it as safe as closing the fishery.
 
+## Running a study
+A study is described by a JSON file, which is called its [scenario](#the-scenario). From the top of
+this project, these two commands build the program and run the example, which tries seven rules on a
+made-up cod stock:
+
     stet build -o tmp/quota
     tmp/quota examples/cod.json
+
+The second command prints this report, which is the same on every run:
 
 ```
 1,000 trials of 50 years, seed 1
@@ -30,26 +38,42 @@ Excluded, for collapsing too often:
    -  Ramp to 15%, steadied             10,049           8,160  21.4%         99.9%         65
 ```
 
-- **Poor trial:** the tenth percentile of the trials' average catches.
-- **Swing:** the average change in catch from one year to the next, over the average catch.
-- **Quota caught:** the share of all quota that was landed. It's 100.0% only if every year of every
-  trial landed its whole quota. Otherwise it's at most 99.9%: the rule promised fish that the fleet
-  couldn't catch.
-- **Collapses:** the number of trials in which a year ended with the breeding stock below the danger
-  level. A stock that starts below it may be given [time to rebuild](#rebuilding-a-depleted-stock).
+A trial is one possible future, here of 50 years, and every rule is run through the same 1,000
+trials. The breeding stock is the weight of the mature fish, and a trial counts as a collapse if any
+of its years ends with that below the danger level, which here is 25,431 t. The example allows 50
+collapses. "Ramp to 15%" has 49, and lands the most of the rules that are within that limit, so it's
+ranked first. "Take 25%" lands more, but it's excluded, since it collapses in 978 trials.
 
-The count of collapses is itself a sample, so run more trials when a rule is near the limit. The
-winner above is excluded by the first of these commands. The second prints trial 3 as CSV, with the
-true stock beside the latest published survey.
+- **Average catch** is the tonnes landed in a year, averaged over all the years and trials.
+- **Poor trial** is the tenth percentile of the trials' average catches.
+- **Swing** is the average change in catch from one year to the next, over the average catch.
+- **Quota caught** is the share of all quota that was landed. It's 100.0% only if every year of
+  every trial landed its whole quota. Otherwise it's at most 99.9%, because the rule promised fish
+  that the fleet couldn't catch.
+- **Collapses** is the number of trials that collapsed. A stock that starts below the danger level
+  may be given [time to rebuild](#rebuilding-a-depleted-stock).
+
+A rule that's exactly at the limit is ranked. A tie in average catch goes to fewer collapses, then
+to the smaller swing, and then to the earlier rule. Excluded rules are in the scenario's order. To
+also exclude the rules that are unsafe when your assumptions are wrong, list your doubts as
+[stresses](#stresses).
+
+**The count of collapses is itself a sample, so run more trials when a rule is near the limit.** The
+options `--trials`, `--years` and `--seed` replace the scenario's own settings. With a million
+trials, the winner above is excluded:
 
     tmp/quota examples/cod.json --trials 1000000
+
+To see why a rule behaves as it does, print one trial year by year. This prints trial 3 as CSV, with
+the true stock beside the latest published survey:
+
     tmp/quota examples/cod.json --years 30 --seed 2 --trace 3
 
 A study has at most 10,000,000 trials and 1,000,000 years. More is refused at once, in the scenario
 or as an option, and even with `--trace`.
 
-It exits with 1 for a mistake in the scenario, with 2 for a wrong option or an unreadable file, and
-with 3 if the results can't be written.
+The command exits with 1 for a mistake in the scenario, with 2 for a wrong option or an unreadable
+file, and with 3 if the results can't be written.
 
 ## The scenario
 Start from [examples/cod.json](examples/cod.json), whose stock is made up. Fish are counted singly
@@ -64,7 +88,7 @@ and weighed in kg, and stocks and quotas are in tonnes. Shares are from 0 to 1.
 | `ages[].catchability` | The share that the fleet would catch in a year of fishing flat out | |
 | `breeding.curve` | Average recruits for a breeding stock. They reach at most `max_recruits`. At `bend_tonnes`, the `shape` `beverton_holt` gives half of that, `ricker` peaks and `hockey_stick` levels off | |
 | `breeding.noise`, `survey.noise` | Lognormal noise. `cv` is its standard deviation over its mean, and `persistence` is the correlation of its logarithm from year to year | `persistence` 0 |
-| `breeding.good_years` | The `chance` of a year with `boost` times an ordinary year's recruits. The curve stays the average of all years | none |
+| `breeding.good_years` | The `chance` of a year with `boost` times an ordinary year's recruits. `boost` has no upper limit. The curve stays the average of all years | none |
 | `start` | `{"share_of_unfished": 0.5}`, or `{"fish": [...]}` with a number for each age | unfished |
 | `survey.bias` | The average estimate of the breeding stock, as a multiple of the truth | 1 |
 | `survey.delay_years` | With 2, year 1's survey is first used for year 3's quota | |
@@ -87,6 +111,9 @@ A rule's estimate is the mean of the latest `average_of` published surveys, by d
 
 A `rate` can be at most 2, either `cv` at most 3, and a bias at most 10. More is refused as a
 mistake, since it's likely to be a percentage: write 12% as 0.12, 40% as 0.4, and 110% as 1.1.
+
+**A survey that reads 30% high has a bias of 1.3.** A bias of 0.3 is accepted, but it means that the
+survey reads 70% low, which makes rules look safer. That goes for a stress's `survey_bias` too.
 
 `max_change` holds a quota within that share of the last one, with these exceptions:
 - Below a ramp's `full_above`, a cut is made in full. A rise is still held.
@@ -200,95 +227,76 @@ of 3, a `survey_bias` or `extra_delay_years` for years 2 to 3 meets no survey. A
 have any effect is still run, and shows the unstressed figures, so a rule can look safe under a
 stress that never reached it.
 
+**A survey that's never published tests nothing.** A stress on the last years' surveys may show the
+unstressed figures, since the study ends before they come out. With a delay as long as the study,
+whether it's in `survey.delay_years` or in a stress, a rule that needs a survey keeps the opening
+quota throughout, and can look safe.
+
 ## What's proved, and what's tested
-Proved, for every study that finishes, unstressed and under each stress:
-
-**A rule never sees the true stock.**
-- The quota that's fished each year is what the rule gives for the published surveys and last year's
-  quota. In year 1, last year's is the opening quota.
-- A survey is published as soon as its delay has passed and all earlier surveys are out, and no
-  sooner. The delay includes any that a stress adds.
-- A survey's figure is the breeding stock at the start of its own year, times that year's bias and
-  error.
-- Take two trials with the same rule, stress, opening quota and survey schedule and bias. While
-  their published surveys agree, so do their quotas, however different their true stocks are.
-
-**A quota stays within its rule's bounds.**
-- For the same rule and the same last quota, a lower estimate never gives a larger quota.
-- An estimate below `closed_below`, or at or below a `reserve`, gives a quota of 0, whatever
-  `max_change` is.
-- Once a survey is published, an escapement rule whose `rate` is at most 1 never sets a quota above
-  its estimated surplus.
-- After a quota above 0, a rule with `max_change` never sets more than that quota plus the larger of
-  its two allowances.
-- A quota is always between the last one and what the method asks for.
-
-**The catch never exceeds the fish present.**
-- Each year the stock is fished exactly once, and then grows a year older. The catch at any age is
-  no more than the fish of that age, and exactly those fish leave the stock.
-- The tonnes landed are the quota, or all that the fleet could catch if that's less. A quota of 0
-  takes no fish.
-- The tonnes landed are the weight of the fish caught, to within a billionth plus a microgram. This
-  proof stops at 1,000 ages, 10^20 fish of one age and 1,000 t for one fish. Past those limits
-  nothing bounds the rounding, but the rest of this list still holds.
-
-**A missed quota is never rounded away.**
-- A rule's results record whether any year of any trial landed less than its quota. If one did, its
-  figure for quota caught isn't "100.0%". Putting that figure in each table is only tested.
-
-**A trial counts at most once as a collapse.**
-- A rule's collapses are the number of its trials in which some year ended with the breeding stock
-  below the danger level. A year before `rebuild_years` is excused, but only if the stock started
-  below that level.
-- Leaving more fish never counts against a rule. Of two rules in the same trial, under the same
-  stress, if one's breeding stock ends every year at least as large as the other's, it collapses
-  only if the other does.
-- A stock at or above the danger level is never counted as below it. One that's short by at most
-  0.999 billionths isn't either, and one that's short by 1.001 billionths or more is. The proof of
-  those two figures is for levels from a milligram, and weights up to 10^20 t.
-
-**A depleted stock is judged only from its deadline on.**
-- One that isn't low at the deadline or later hasn't collapsed, whatever happened before.
-- A stock that's low at the deadline or later has collapsed.
-- A stock that doesn't start low has collapsed if any year ends below the danger level.
-- More years to rebuild never give a rule more collapses. They change none of its other figures, and
-  no survey, quota or catch of any trial.
-
-**Rules above a collapse limit are excluded.**
-- Each rule appears exactly once, with its own name and figures.
-- A rule is ranked exactly when it's within the unstressed limit and every stress's limit.
-- The excluded rules are in two groups, each in the scenario's order: those above the unstressed
-  limit, and those above only a stress's limit.
-- The ranked rules are in order of unstressed average catch, which is the mean of the tonnes landed
-  over all the years and trials. Ties go to fewer collapses, the smaller swing and then the earlier
-  rule.
-- These are the results that are handed to the report. Printing them is only tested.
-
-**A stress changes only what it names.**
-- It multiplies the recruits and the survival of its own years, and of no others. Its trials start
-  from the scenario's fish, and are judged by the scenario's danger level and deadline.
-- Before its first year, each trial is exactly as it is unstressed.
-- If its factors are 1, it adds no delay and it keeps the survey's bias, it gives exactly the
-  unstressed figures.
-
-**The comparison is fair.**
-- In a trial, every rule meets the same breeding luck and survey errors, whatever the stress. A
-  rule's score is the same whichever other rules or stresses are listed. The command uses no clock,
-  and no chance but the seed's.
-
+The compiler proves the following for every study that finishes, unstressed and under each stress.
 The proofs show that the program follows its formulas, and not that those suit a real stock. Nothing
 has been compared with another fisheries tool.
 
-Only tested:
-- Reading the scenario and the options, which includes a stress's defaults, finding the stress that
-  `--stress` names, refusing a setting that's out of range, and that a sound scenario is run and not
-  refused.
-- The breeding curves and the unfished stock, and so any start or danger level that's a share of it.
-- That each trial and each seed has different luck, and that the noise and the good years have the
-  averages, spread and persistence that were asked for.
-- That the allowance for rounding ends at exactly a billionth.
-- The figures for a poor trial and swing, and for quota caught apart from the rule above.
-- Printing the report and the trace, and the exit codes. One test works out the report's whole table
-  from the traces of its trials, and another compares studies with a plain model.
+- **A rule never sees the true stock.** Each year's quota is what the rule gives for the published
+  surveys and the last quota. A survey's figure is the breeding stock at the start of its year,
+  times its bias and its error. It's published as soon as its delay has passed and all the earlier
+  surveys are out, and no sooner.
+- **A quota stays within its rule's bounds.** It's between the last quota and what the method asks
+  for, and after a quota above 0 it rises no faster than `max_change` and `allow_rise_tonnes` allow.
+  For the same last quota, a lower estimate never gives a larger quota. An estimate below
+  `closed_below`, or at or below a `reserve`, closes the fishery. Once a survey is published, an
+  escapement rule whose `rate` is at most 1 never sets a quota above its estimated surplus.
+- **The catch at any age never exceeds the fish present.** The stock is fished once a year, and
+  loses exactly the fish that are caught. The fleet lands the quota, or all that it can catch if
+  that's less. The tonnes landed are the weight of those fish, to within a billionth plus a
+  microgram, though that bound is proved only up to 1,000 ages, 10^20 fish of one age and 1,000 t
+  for one fish.
+- **A missed quota is never rounded away.** If any year of any trial landed less than its quota, the
+  figure for quota caught isn't 100.0%.
+- **A trial counts once as a collapse if a year that's judged ends below the danger level, and
+  otherwise not at all.** A stock that starts low is judged from its deadline on, and any other from
+  year 1. More years to rebuild never add a collapse, and change no other figure and no trace.
+- **Leaving more fish never counts against a rule.** In the same trial, a rule whose breeding stock
+  ends every year at least as large as another's collapses only if the other does.
+- **The allowance for rounding is about a billionth.** A stock at or above the danger level is never
+  counted as below it. For levels from a milligram and weights up to 10^20 t, the allowance is
+  between 0.999 and 1.001 billionths.
+- **A rule is ranked exactly when it's within the unstressed limit and every stress's limit.** Each
+  rule is handed to the report once, with its own name, average catch and collapses, and in the
+  group and the order that are described above.
+- **A stress changes only what it names, and only from its first year.** Its trials start from the
+  scenario's fish, and are judged by the scenario's danger level and deadline. A stress that changes
+  nothing gives exactly the unstressed figures.
+- **The comparison is fair.** In a trial, every rule meets the same breeding luck and survey errors,
+  whatever the stress. A rule's figures don't depend on which other rules or stresses are listed.
+  The command uses no clock, and no chance but the seed's.
 
-Checked as it runs: a scenario whose numbers overflow is refused, and gives no report.
+The rest is only tested:
+- The tests check that the scenario and the options are read rightly, with their defaults, that
+  mistakes are refused, and that a sound scenario is run.
+- They check the breeding curves and the unfished stock, and so any start or danger level that's a
+  share of it.
+- They check that each trial and each seed has different luck, and that the noise and the good years
+  have the averages, spread and persistence that were asked for.
+- They check that the allowance for rounding ends at exactly a billionth, and the figures for a poor
+  trial, swing and quota caught.
+- They check what's printed, which includes putting each proved figure in its table, and the exit
+  codes. One test works out the report's whole table from the traces of its trials, and another
+  compares studies with a plain model.
+
+Overflow is checked as the program runs. A scenario whose numbers grow too large is refused, and
+gives no report.
+
+## Working on the program
+`stet prove --thorough` checks the proofs, and `stet test --thorough --scripts` runs the tests.
+[NOTES.md](NOTES.md) lists the rules that any change has to keep.
+
+The modules in src/ are the code that runs. A claim about one call of a function is at the top of
+that function. Everything in src/proofs/ is only for the prover, and each longer proof has a file
+there that's named for its rule, such as more_fish.stet or rebuilding.stet. Two files there,
+known_stock.stet and true_stock.stet, define the terms that the claims about a trial use.
+
+Each module's tests are beside it. Those in src/command_tests/ run the whole command, with a file
+for each subject, and src/samples.tests has the scenarios that the tests share. The spec functions
+and src/model.tests repeat the code on purpose. Keep them apart from it, or one slip would change
+both.

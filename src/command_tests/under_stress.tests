@@ -118,6 +118,29 @@ test "a stress that meets no survey is run, and changes nothing" with scenarios 
   })
 }
 
+// README.md warns of this.
+test "a survey that's never published tests nothing" with scenarios {
+  stresses = `
+    { "name": "Last", "survey_bias": 10, "from_year": 5 },
+    { "name": "Never", "extra_delay_years": 6 }
+    `
+  sample = stressed_stock(quarter, stresses, quota: 64).set("years", 6).set("survey.delay_years", 2)
+  with_tool(() => {
+    expect traced_lines(sample, "--trace 1 --stress Last") == traced_lines(sample, "--trace 1")
+    expect traced_years(sample, "--trace 1 --stress Never").map(row => row.quota_tonnes)
+      == [64.0; 6]
+  })
+}
+
+// README.md warns of this.
+test "a bias of 0.3 is accepted, and makes a rule look safer than 1.3 does" with scenarios {
+  (bias, verdict) = each((0.3, "yes"), (1.3, "no"))
+  sample = cod.with_stresses(`{ "name": "Biased" }`).set("stresses[0].survey_bias", bias)
+  with_tool(() => {
+    expect report_on(sample, "--trials 20").contains(" {verdict}  Take 25% ")
+  })
+}
+
 test "a rule that's above only a stress's limit is excluded under its own heading" with scenarios {
   sample = calm.with_stresses(`{ "name": "Reads high", "survey_bias": 2 }`)
   expected = """
