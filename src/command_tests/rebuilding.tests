@@ -28,7 +28,7 @@ test "rebuild_years is a whole number from 1 to the last year that's run" with s
   sample = rebuilding_stock(closed, rebuild_years, fish: each(16, 128))
   refusal = CommandResult { exit_code: 1, stderr: "quota: collapse.rebuild_years: {reason}\n" }
   with_tool(() => {
-    expect run_on(sample, "{options}") == refusal
+    expect run_on(sample, options) == refusal
     expect run_on(sample, "{options} --trace 1") == refusal
   })
 }
